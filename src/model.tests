@@ -1,0 +1,45 @@
+// A slow model of a morning, written from the spec's words, and small stations to try it on.
+import ./station { Period, Station }
+
+pub type Event = rental | bike_return | nothing
+
+// A period is a die whose three faces are equally likely.
+pub type Die = [Event; 3]
+pub type FewDocks = Int where 0 <= it <= 4
+
+pub fn station_of(docks: FewDocks, dice: [Die]) -> Station {
+  periods = dice.map(die => Period {
+    rentals: die.count(face => face is :rental),
+    returns: die.count(face => face is :bike_return),
+    quiet: die.count(face => face is :nothing),
+  })
+
+  Station { name: "Sol", docks, periods }
+}
+
+// Lists each way that the dice can fall.
+pub fn all_mornings(dice: [Die]) -> List<List<Event>> {
+  var mornings: List<List<Event>> = [[]]
+  for die in dice {
+    mornings = mornings.flat_map(so_far => die.map(face => so_far + [face]))
+  }
+
+  mornings
+}
+
+// Plays every morning from its start, and counts the riders who find no bike and no dock.
+pub fn play_all(docks: Int, start: Int, dice: [Die]) -> (Int, Int) {
+  var no_bike = 0, no_dock = 0
+  for morning in all_mornings(dice) {
+    var bikes = start
+    for event in morning {
+      match event {
+        :rental => if bikes == 0 { no_bike += 1 } else { bikes -= 1 }
+        :bike_return => if bikes == docks { no_dock += 1 } else { bikes += 1 }
+        :nothing => {}
+      }
+    }
+  }
+
+  (no_bike, no_dock)
+}
