@@ -1,0 +1,43 @@
+import ./model { Die, FewDocks }
+
+data SmallStation { docks: FewDocks, dice: [Die; 4] }
+
+fn SmallStation.played_curve(self) -> List<Int> {
+  List.filled_by(@docks + 1, start => {
+    (no_bike, no_dock) = model.play_all(@docks, start, @dice)
+    no_bike + no_dock
+  })
+}
+
+type SmallFleet = Int where 0 <= it <= 13
+
+test "a plan matches trying every division" (stations: [SmallStation; 3], fleet: SmallFleet) {
+  plan =
+    Plan(City { stations: stations.map(small => model.station_of(small.docks, small.dice)) }, fleet)
+  curves = stations.map(small => small.played_curve())
+
+  // Each outcome is the disappointments, and then the bikes that went out.
+  var outcomes = List<(Int, Int)>()
+  for a, first in curves[0] {
+    for b, second in curves[1] {
+      for c, third in curves[2] {
+        if a + b + c <= fleet { outcomes.push((first + second + third, a + b + c)) }
+      }
+    }
+  }
+
+  planned = curves[0][plan.stocks[0]] + curves[1][plan.stocks[1]] + curves[2][plan.stocks[2]]
+  expect outcomes.min() == (planned, plan.stocks.sum())
+  expect plan.stocks.sum() + plan.depot == fleet
+}
+
+test "the last bike goes to a station that needs it more by one part in 10^36" {
+  // The bike is wasted only if both periods are quiet, and (half - 1) * (half + 1) < half * half.
+  half = 500_000_000_000_000_000
+  even = Period { rentals: half, returns: 0, quiet: half }
+  busier = Period { rentals: half + 1, returns: 0, quiet: half - 1 }
+  calmer = Period { rentals: half - 1, returns: 0, quiet: half + 1 }
+  sol = Station { name: "Sol", docks: 1, periods: [even, even] }
+  luna = Station { name: "Luna", docks: 1, periods: [busier, calmer] }
+  expect Plan(City { stations: [sol, luna] }, 1).stocks == [0, 1]
+}
