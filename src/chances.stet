@@ -1,0 +1,64 @@
+// The planner's decimal chances, and how they become a period's whole numbers.
+import ./station { Period }
+
+pub type Fraction = Decimal(18)
+pub type Chance = Fraction where 0 <= it <= 1, "must be a chance from 0 to 1"
+
+// The units in a chance of 1.
+const certain = 1_000_000_000_000_000_000
+
+// What's left over is the chance of nothing.
+pub data Chances { of_rental: Chance, of_return: Chance } where of_rental + of_return <= 1
+
+// Takes each station's chances for one period, and splits that period into as few outcomes as will
+// express them all. The fewer the outcomes, the shorter the numbers in the curves.
+pub fn to_periods(by_station: [Chances]) -> List<Period> {
+  claim result.size == by_station.size
+  claim every period in result { period.outcomes() == result[0].outcomes() }
+
+  // No chance is rounded.
+  claim every i, period in result {
+    period.rentals * certain == by_station[i].of_rental.units * period.outcomes()
+      and period.returns * certain == by_station[i].of_return.units * period.outcomes()
+  }
+
+  unit = largest_unit(by_station)
+  by_station.map(chances => {
+    rentals = chances.of_rental.units / unit
+    returns = chances.of_return.units / unit
+    Period { rentals, returns, quiet: certain / unit - rentals - returns }
+  })
+}
+
+// Returns the greatest common divisor of all these chances and of certainty.
+fn largest_unit(by_station: [Chances]) -> Int {
+  claim result > 0 and certain % result == 0
+  claim every chances in by_station { chances.are_multiples_of(result) }
+
+  var unit = certain
+  for at, chances in by_station {
+    invariant unit > 0 and certain % unit == 0
+    invariant every earlier in by_station[..at] { earlier.are_multiples_of(unit) }
+
+    unit = unit.gcd(chances.of_rental.units).gcd(chances.of_return.units)
+  }
+
+  unit
+}
+
+fn Chances.are_multiples_of(self, unit: Int) -> Bool {
+  @of_rental.units % unit == 0 and @of_return.units % unit == 0
+}
+
+test "a period has only as many outcomes as its chances need" {
+  halves = Chances { of_rental: 0.5, of_return: 0.5 }
+  quarter = Chances { of_rental: 0, of_return: 0.25 }
+  expect to_periods([halves]) == [Period { rentals: 1, returns: 1, quiet: 0 }]
+  expect to_periods([halves, quarter])
+    == [Period { rentals: 2, returns: 2, quiet: 0 }, Period { rentals: 0, returns: 1, quiet: 3 }]
+}
+
+test "the smallest chance is kept" {
+  expect to_periods([Chances { of_rental: 0.000000000000000001, of_return: 0 }])
+    == [Period { rentals: 1, returns: 0, quiet: 999_999_999_999_999_999 }]
+}
