@@ -1,0 +1,51 @@
+fn first_row(text: Str) -> Sheet {
+  var sheet = Sheet(text, ["a", "b"])
+  has_row = sheet.next_row()
+  expect has_row
+  sheet
+}
+
+fn chance_in(cell: Str) -> Chance { first_row("a;b\nx;{cell}\n").chance("b") }
+fn docks_in(cell: Str) -> Docks { first_row("a;b\nx;{cell}\n").docks("b") }
+fn time_in(cell: Str) -> TimeOfDay { first_row("a;b\nx;{cell}\n").time("b") }
+
+test "a row is read however a spreadsheet saved it" {
+  sheet = first_row(
+    each(
+      "a,b\nÓpera,0.25",
+      "a,b\nÓpera,\"0,25\"\n",
+      "\u{feff}A;B\r\n;\r\nÓpera;0,25\r\n",
+      "b\tdistrict\ta\n2.5e-1\tCentro\tÓpera\n",
+      "a, b\n\n Ópera , .25\n",
+    )
+  )
+
+  expect sheet.text("a") == "Ópera"
+  expect sheet.chance("b") == 0.25
+}
+
+test "a file with a missing column or cell is refused" {
+  expect first_row("") fails Mistake { line: none, message: `the header has no column "a"` }
+  expect first_row("a,c\n") fails Mistake { line: none, message: `the header has no column "b"` }
+  expect first_row("a,b\nSol\n") fails Mistake { line: some(2), .. }
+  expect chance_in(" ") fails Mistake { line: some(2), message: "b is blank" }
+}
+
+test "a decimal comma between commas isn't taken for a chance of 0" {
+  expect first_row("a,b\nSol,0,25\n") fails Mistake { line: some(2), .. }
+}
+
+test "a chance is from 0 to 1, and is never rounded" {
+  expect chance_in("0") == 0 and chance_in("1") == 1
+  expect chance_in(each("-0.1", "1.01", "25", "25%", "nan", "1e-19", "0,1,2")) fails Mistake { .. }
+}
+
+test "docks are a whole number from 0 up" {
+  expect docks_in("0") == 0 and docks_in("24") == 24
+  expect docks_in(each("-1", "2.5", "1.000", "many", "9223372036854775807")) fails Mistake { .. }
+}
+
+test "a time may leave out its seconds and its leading zero" {
+  expect TimeOfDay.of(7, 5, 0) == time_in(each("07:05", "7:05", "7:05:00"))
+  expect time_in(each("7", "7:5", "24:00", "07:60")) fails Mistake { .. }
+}
