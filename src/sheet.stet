@@ -57,7 +57,7 @@ fn Sheet.misfit(self, column: Str, wanted: Str) -> Mistake {
 
 pub fn Sheet.docks(self, column: Str) -> Docks {
   if @text(column).to_int() is some(number) and Docks.of(number) is some(docks) { return docks }
-  fail @misfit(column, "a whole number of docks, from 0 up")
+  fail @misfit(column, "a whole number, at least 0 and not too large")
 }
 
 // Either a point or a comma may come before the decimals.

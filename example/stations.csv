@@ -1,0 +1,4 @@
+station,working_docks
+Lavapiés,5
+Ópera,4
+Nuevos Ministerios,3
