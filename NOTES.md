@@ -12,3 +12,15 @@
 4. No other division of the fleet disappoints fewer riders, and no bike leaves the depot for nothing.
 5. A curve gives exactly the expected riders who find no bike and no free dock, for every starting stock.
 6. Figures that are impossible, missing or given twice are refused, and never turned into a plan.
+
+## Other rules
+- When a bike would save exactly as much at two stations, it goes to the one that's listed first.
+- Any saving sends a bike out, even one that's too small to show in four decimal places.
+- Each printed figure is rounded by itself, with a half going up, so a total's last digits may differ from the sum of its printed parts.
+- Stations are printed in the order, and with the spelling, of the stations file.
+- Names of stations and columns match whatever their case and the spaces around them. Accents count.
+- Columns may come in any order. Other columns and blank rows are ignored.
+- Every station needs a row for every time in the chances file. A missing row is refused, and isn't taken for a quiet period.
+- Times only put the periods in order, within one day. They needn't be evenly spaced.
+- A station with no working docks is allowed, and all its riders are disappointed. A file with no stations or no periods is refused.
+- Only the first mistake is reported, and no plan is printed.
