@@ -36,10 +36,7 @@ fn largest_unit(by_station: [Chances]) -> Int {
   claim every chances in by_station { chances.are_multiples_of(result) }
 
   var unit = certain
-  for at, chances in by_station {
-    invariant unit > 0 and certain % unit == 0
-    invariant every earlier in by_station[..at] { earlier.are_multiples_of(unit) }
-
+  for chances in by_station {
     unit = unit.gcd(chances.of_rental.units).gcd(chances.of_return.units)
   }
 

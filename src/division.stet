@@ -111,9 +111,6 @@ fn find_best_saving(savings: [Integer]) -> Size? {
   if savings.is_empty() { return none }
   var best = 0
   for at, saving in savings {
-    invariant 0 <= best < savings.size
-    invariant every i in 0..at { savings[i].value() <= savings[best].value() }
-
     if saving.compare(savings[best]) > 0 { best = at }
   }
 

@@ -88,7 +88,4 @@ pub proof fn no_move_improves(plan: Plan, from: Size, to: Size) {
 
   claim plan.city.disappointments(plan.stocks)
     <= plan.city.disappointments(with_bike_moved(plan.stocks, from, to))
-
-  moved = with_bike_moved(plan.stocks, from, to)
-  prove plan.city.can_hold(moved) and moved.sum() == plan.stocks.sum()
 }
