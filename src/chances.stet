@@ -7,6 +7,8 @@ pub type Chance = Fraction where 0 <= it <= 1, "must be a chance from 0 to 1"
 // The units in a chance of 1.
 const certain = 1_000_000_000_000_000_000
 
+claim Fraction.units(certain) == 1
+
 // What's left over is the chance of nothing.
 pub data Chances { of_rental: Chance, of_return: Chance } where of_rental + of_return <= 1
 
