@@ -4,6 +4,7 @@
 - **Must every bike go out if there's a dock for it?** Taken as no. A bike stays in the depot unless it lowers the expected disappointments, since a station that's too full turns returning riders away.
 - **Is finding no dock as bad as finding no bike?** Taken as yes. Each counts as one disappointment.
 - **Does a disappointed rider try the next station?** Taken as no. The figures don't say which stations are near each other, so each is followed alone, and a rider who's turned away leaves its stock as it was.
+- **Is there a largest station?** The spec gives none, so none is set. A dock count that's mistyped in the millions is worked out like any other, and may use up the memory.
 
 ## Rules that must always hold
 1. A station never holds fewer than zero bikes or more than its working docks.
