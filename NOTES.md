@@ -20,7 +20,10 @@
 - Each printed figure is rounded by itself, with a half going up, so a total's last digits may differ from the sum of its printed parts.
 - Stations are printed in the order, and with the spelling, of the stations file.
 - Names of stations and columns match whatever their case and the spaces around them. Accents count.
-- Columns may come in any order. Other columns and blank rows are ignored.
+- Columns may come in any order. One that's read is refused if the header has it twice. Other columns are ignored, even if their names repeat.
+- Blank rows are ignored, above the header too. A row is blank if it has only spaces and separators.
+- Any other row needs exactly one cell for each column of the header, counting those that are ignored.
+- The separator is whichever of comma, semicolon, tab and bar finds the needed columns in the header.
 - Every station needs a row for every time in the chances file. A missing row is refused, and isn't taken for a quiet period.
 - Times only put the periods in order, within one day. They needn't be evenly spaced.
 - A station with no working docks is allowed, and all its riders are disappointed. A file with no stations or no periods is refused.

@@ -46,7 +46,7 @@ pub fn read_chances(text: Str, listed: StationList) -> City {
 
 // Each time's chances are kept by the position of their station.
 fn read_rows_by_time(text: Str, listed: StationList) -> Map<TimeOfDay, Map<Size, Chances>> {
-  var sheet = Sheet(text, ["station", "time", "rental", "return"])
+  var sheet = Sheet(text, ["station", "time", "rental", "return"], optional: ["nothing"])
   var rows = Map<TimeOfDay, Map<Size, Chances>>()
   while sheet.next_row() {
     name = sheet.text("station")

@@ -50,3 +50,26 @@ test "figures that are given twice are refused" {
   expect refusal("Sol,2", "Sol,7:00,0,0,\nSol,07:00:00,0,0,")
     == `line 3: "Sol" already has a row for 07:00:00`
 }
+
+test "blank rows and other columns don't change the stations" {
+  text = each(
+    "station;working_docks\nSol;2\n   \n",
+    "station;working_docks\nSol;2\n   ",
+    ";\nstation;working_docks\nSol;2\n",
+    "station;working_docks;nota;nota\nSol;2;a;b\n",
+  )
+
+  expect read_stations(text).stations == [Station { name: "Sol", docks: 2, periods: [] }]
+}
+
+test "a column that's read can't be in the header twice" {
+  listed = read_stations("station,working_docks\nSol,2")
+  repeated = each("rental", "Rental", " RETURN ", "Time", "station", "Nothing")
+  text = "station,time,rental,return,nothing,{repeated}\nSol,7:00,0,0,1,0"
+  expect read_chances(text, listed) fails Mistake { line: some(1), message }
+    and message == "the header has the column \"{repeated.trim().lower_ascii()}\" twice"
+  expect read_stations("station,working_docks,Working_Docks\nSol,2,3") fails Mistake {
+    line: some(1),
+    message: `the header has the column "working_docks" twice`,
+  }
+}

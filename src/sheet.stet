@@ -16,34 +16,74 @@ fn mistake_from(error: csv.ParseError) -> Mistake {
   Mistake { line: error.line, message: "{error.kind.message()}" }
 }
 
-// A file's header, and the row that was read last.
-pub type Sheet { reader: csv.Reader }
+const separators: List<csv.Separator> = [',', ';', '\t', '|']
+const any_separator = ascii_set_where(byte => separators.any(separator => separator == byte))
 
-// The header has to have each of `columns`, in any order and any case.
-pub fn Sheet.new(text: Str, columns: [Str]) -> Sheet {
-  var reader = csv.named_reader(text, csv.guess_separator(text)) catch e { fail mistake_from(e) }
-  reader.rename_columns(name => unicode.name_key(name)) catch e { fail mistake_from(e) }
-  if columns.first_where(column => not reader.names.has(column)) is some(missing) {
+// A file's header, as the keys of its names, and the row that was read last.
+pub type Sheet { reader: csv.Reader, header: List<Text> }
+
+// The header has to have each of `columns` once, and may have each of `optional` once, in any order
+// and any case. Its other names don't matter.
+pub fn Sheet.new(text: Str, columns: [Str], optional: [Str] = []) -> Sheet {
+  sheet = read_header(text, separator_for(text, columns))
+  if columns.first_where(column => not sheet.header.has(column)) is some(missing) {
     fail Mistake { message: "the header has no column \"{missing}\"" }
   }
 
-  Sheet { reader }
+  for column in columns + optional {
+    if sheet.header.count(name => name == column) > 1 {
+      fail sheet.mistake("the header has the column \"{column}\" twice")
+    }
+  }
+
+  sheet
 }
+
+// Returns the separator that finds the most of `columns` in the header. A guess from the shape of
+// the rows could be misled by blank rows, or by the commas in a column that isn't read.
+fn separator_for(text: Str, columns: [Str]) -> csv.Separator {
+  best = separators.max_by(separator => {
+    sheet = read_header(text, separator) catch _ { return -1 }
+    columns.count(column => sheet.header.has(column))
+  })
+
+  best else panic("there are separators to try")
+}
+
+fn read_header(text: Str, separator: csv.Separator) -> Sheet {
+  var reader = csv.reader(text, separator), header = List<Text>()
+  if next_filled_row(edit reader) { header = reader.row.map(name => unicode.name_key(name)) }
+  Sheet { reader, header }
+}
+
+fn next_filled_row(edit reader: csv.Reader) -> Bool {
+  loop {
+    has_row = reader.next() catch e { fail mistake_from(e) }
+    if not has_row { return false }
+    if not reader.row.all(cell => is_filler(cell)) { return true }
+  }
+}
+
+// A blank row may have been written with another separator than the file's.
+fn is_filler(cell: Str) -> Bool { cell.split_in(any_separator).all(part => part.is_blank()) }
 
 // Moves to the next row that isn't blank, or returns false if there's none.
 pub fn Sheet.next_row(edit self) -> Bool {
-  loop {
-    has_row = @reader.next() catch e { fail mistake_from(e) }
-    if not has_row { return false }
-    if @reader.row.any(cell => not cell.is_blank()) { return true }
+  if not next_filled_row(edit @reader) { return false }
+
+  // With a cell too few or too many, the others may be under the wrong names.
+  if @reader.row.size != @header.size {
+    fail mistake_from(csv.ParseError { line: @reader.line, kind: :wrong_cell_count })
   }
+
+  true
 }
 
 pub fn Sheet.mistake(self, message: Str) -> Mistake { Mistake { line: @reader.line, message } }
 
 // Returns none if the cell is blank, or the file has no such column.
 pub fn Sheet.cell(self, column: Str) -> Str? {
-  text = unicode.trim(try @reader.get(column))
+  text = unicode.trim(@reader.row[try @header.find(column)])
   if text.is_empty() { none } else { text }
 }
 

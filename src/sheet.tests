@@ -49,3 +49,46 @@ test "a time may leave out its seconds and its leading zero" {
   expect TimeOfDay.of(7, 5, 0) == time_in(each("07:05", "7:05", "7:05:00"))
   expect time_in(each("7", "7:5", "24:00", "07:60")) fails Mistake { .. }
 }
+
+// Returns each row's cells in the columns a and b.
+fn read_all(text: Str) -> List<(Text, Text)> {
+  var sheet = Sheet(text, ["a", "b"]), rows = List<(Text, Text)>()
+  while sheet.next_row() { rows.push((sheet.text("a"), sheet.text("b"))) }
+  rows
+}
+
+test "blank rows are ignored, whatever their width and wherever they are" {
+  separator = each(",", ";", "\t", "|")
+  blank = each("", "   ", "\u{a0}", "\"\"", ";", ",,,", " ; ; ", "\t", "|")
+  var lines: List<Text> = ["a{separator}b\n", "Sol{separator}2\n", "Luna{separator}3\n"]
+  lines.insert(each(0..4), "{blank}\n".repeat(each(1, 25)))
+  expect read_all(lines.join("")) == [("Sol", "2"), ("Luna", "3")]
+}
+
+test "a row that's only partly blank is refused, and blank rows count toward its line" {
+  expect read_all(";\na;b\n  \n;2\n") fails Mistake { line: some(4), message: "a is blank" }
+  expect read_all("a;b;nota\n;;obras\n") fails Mistake { line: some(2), message: "a is blank" }
+}
+
+test "other columns are ignored, whatever their names" {
+  text = each(
+    "a;b;nota;nota\nSol;2;x;y",
+    "Nota;b;nota;a\nx;2;y;Sol",
+    ";a;;b;\n;Sol;x;2;",
+    "a;b;calle, número, piso, puerta\nSol;2;Mayor, 1, bajo, B",
+  )
+
+  expect read_all(text) == [("Sol", "2")]
+}
+
+test "a row with a cell too few or too many is refused, even beside a column that's ignored" {
+  expect read_all("a,b,nota\n{each("Sol,2", "Sol,0,25,x", "Sol,0,25,")}") fails Mistake {
+    line: some(2),
+    ..,
+  }
+}
+
+test "a quote that isn't closed is refused, and doesn't swallow the rows after it" {
+  expect read_all("a;b;\"nota\nSol;2;x") fails Mistake { line: some(1), .. }
+  expect read_all("a;b;nota\nSol;2;\"x\nLuna;3;y") fails Mistake { line: some(2), .. }
+}
