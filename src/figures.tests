@@ -73,3 +73,94 @@ test "a column that's read can't be in the header twice" {
     message: `the header has the column "working_docks" twice`,
   }
 }
+
+test "accents count in the names of stations" {
+  city = read_city("Peña,1\nPena,2", "PENA,7:00,0,1,\n pen\u{303}a ,7:00,1,0,")
+  expect city.stations == [
+    Station { name: "Peña", docks: 1, periods: [Period { rentals: 1, returns: 0, quiet: 0 }] },
+    Station { name: "Pena", docks: 2, periods: [Period { rentals: 0, returns: 1, quiet: 0 }] },
+  ]
+  expect refusal("Ópera,2", "Opera,7:00,0,0,") == `line 2: "Opera" isn't in the list of stations`
+}
+
+test "accents count in the names of columns" {
+  expect read_stations("statión,working_docks\nSol,2") fails Mistake {
+    message: `the header has no column "station"`,
+    ..,
+  }
+
+  expect read_stations("statión,station,working_docks\nLuna,Sol,2").stations[0].name == "Sol"
+}
+
+// Neither the names nor the times are in the order of their spelling.
+const names: List<Text> = ["Sol", "Ópera", "Opera"]
+const times: List<Text> = ["0:00:00", "9:59:00", "09:59:01", "23:59:59"]
+
+type Percent = Int where 0 <= it <= 50
+
+// The rows are written in the order of their ranks.
+data Drawn { rental: Percent, bike_return: Percent, rank: u8, is_shouted: Bool }
+
+// `drawn[station][period]` is a row's figures.
+type DrawnCity = [[Drawn; 4]; 3]
+data Line { station: Int, period: Int, text: Text }
+type LinePosition = Int where 0 <= it < 12
+
+fn shuffled_lines(drawn: DrawnCity) -> List<Line> {
+  var lines = List<Line>()
+  for at, rows in drawn {
+    for period, row in rows {
+      name = if row.is_shouted { " {unicode.upper(names[at])} " } else { names[at] }
+      figures = "0.{row.rental.zero_pad(2)},0.{row.bike_return.zero_pad(2)},"
+      lines.push(Line { station: at, period, text: "{name},{times[period]},{figures}" })
+    }
+  }
+
+  lines.sorted_by(line => drawn[line.station][line.period].rank)
+}
+
+const three_stations = "Sol,5\nÓpera,0\nOpera,7"
+
+fn text_of(lines: [Line]) -> Text { lines.map(line => line.text).join("\n") }
+
+test "each station gets its own chances in order of time, from any order" (drawn: DrawnCity) {
+  city = read_city(three_stations, text_of(shuffled_lines(drawn)))
+  expect city.stations.map(station => (station.name, station.docks, station.periods.size))
+    == [("Sol", 5, 4), ("Ópera", 0, 4), ("Opera", 7, 4)]
+  for at, station in city.stations {
+    for index, period in station.periods {
+      expect period.rentals * 100 == drawn[at][index].rental * period.outcomes()
+      expect period.returns * 100 == drawn[at][index].bike_return * period.outcomes()
+    }
+  }
+}
+
+test "whichever row is lost, it's named" (drawn: DrawnCity, at: LinePosition) {
+  var lines = shuffled_lines(drawn)
+  lost = lines.remove(at)
+  expect refusal(three_stations, text_of(lines))
+    == "\"{names[lost.station]}\" has no row for {times[lost.period].pad_start(8, '0')}"
+}
+
+test "whichever row is repeated, it's named" (drawn: DrawnCity, at: LinePosition, to: u8) {
+  var lines = shuffled_lines(drawn)
+  repeated = lines[at]
+  position = Int(to) % (lines.size + 1)
+  lines.insert(position, repeated)
+
+  // The second of the two is the mistake, and the header is line 1.
+  line = max(position, at + 1) + 2
+  name = repeated.text.cut(',').0.trim()
+  expect refusal(three_stations, text_of(lines))
+    == "line {line}: \"{name}\" already has a row for {times[repeated.period].pad_start(8, '0')}"
+}
+
+test "a repeated row doesn't make up for a lost one" {
+  expect refusal("Sol,2\nLuna,2", "Sol,7:00,0,0,\nSol,7:00,1,0,")
+    == `line 3: "Sol" already has a row for 07:00:00`
+}
+
+test "only the first mistake is reported" {
+  expect refusal("Sol,2\nLuna,2", "Sol,7:00,0,0,\nSol,7:00,0,0,\nMar,25:00,2,0,")
+    == `line 3: "Sol" already has a row for 07:00:00`
+}
