@@ -4,9 +4,12 @@ import os
 import random
 import re
 import subprocess
+from collections import namedtuple
 
 STATIONS, MINUTES, FLEET = 600, 360, 5000
 ROUNDING = 0.00005 + 1e-9  # Half of the last place printed, and the error of the floats here.
+
+Station = namedtuple("Station", "name docks chances")
 
 
 def follow(docks, start, chances):
@@ -24,51 +27,93 @@ def follow(docks, start, chances):
     return no_bike, no_dock, no_bike + no_dock
 
 
-def random_station(rng):
+def random_station(rng, number):
     most_rentals, most_returns = rng.randrange(1, 3000), rng.randrange(1, 3000)
     chances = [
         (rng.randrange(most_rentals) / 10_000, rng.randrange(most_returns) / 10_000)
         for _ in range(MINUTES)
     ]
-    return rng.randrange(46), chances
+    street = rng.choice(["Sol", "Ópera", "Plaza de España"])
+    return Station(f"{street} {number}", rng.randrange(46), chances)
 
 
-def run_program(city):
-    with open("stations.csv", "w") as station_file, open("chances.csv", "w") as chance_file:
-        station_file.write("station,working_docks\n")
-        chance_file.write("station,time,rental,return\n")
-        for name, (docks, chances) in enumerate(city):
-            station_file.write(f"{name},{docks}\n")
-            for minute, (of_rental, of_return) in enumerate(chances):
-                time = f"{6 + minute // 60}:{minute % 60:02}"
-                chance_file.write(f"{name},{time},{of_rental},{of_return}\n")
-    command = [os.environ["PROGRAM"], "--fleet", str(FLEET), "stations.csv", "chances.csv"]
-    return subprocess.check_output(command, text=True)
+def write_files(rng, city):
+    with open("stations.csv", "w", encoding="utf-8") as file:
+        file.write("station,working_docks\n")
+        file.writelines(f"{station.name},{station.docks}\n" for station in city)
+
+    rows = [
+        f"{station.name.upper()},{6 + minute // 60}:{minute % 60:02},{of_rental},{of_return}\n"
+        for station in city
+        for minute, (of_rental, of_return) in enumerate(station.chances)
+    ]
+    rng.shuffle(rows)
+    with open("chances.csv", "w", encoding="utf-8") as file:
+        file.write("station,time,rental,return\n")
+        file.writelines(rows)
+
+
+def cells(line):
+    return re.split(" {2,}", line.strip())
+
+
+def check_figures(label, printed, expected):
+    assert len(printed) == len(expected), (label, printed)
+    for cell, figure in zip(printed, expected):
+        assert abs(float(cell) - figure) <= ROUNDING, (label, printed, expected)
+
+
+def check_division(city, table):
+    """Checks every cell, and returns each station's row."""
+    title, header, *rows, last = map(cells, table.splitlines())
+    assert title == ["Recommended division"]
+    assert header == ["Station", "Docks", "Bikes", "No bike", "No dock", "Total"]
+    assert len(rows) == len(city)
+
+    expected = []
+    for station, (name, docks, bikes, *figures) in zip(city, rows):
+        assert (name, docks) == (station.name, str(station.docks)), (name, docks)
+        assert 0 <= int(bikes) <= station.docks, name
+        expected.append(follow(station.docks, int(bikes), station.chances))
+        check_figures(name, figures, expected[-1])
+
+    all_docks = sum(station.docks for station in city)
+    all_bikes = sum(int(row[2]) for row in rows)
+    assert last[:3] == ["All stations", str(all_docks), str(all_bikes)], last
+    check_figures("All stations", last[3:], [sum(column) for column in zip(*expected)])
+    return rows
+
+
+def check_curve(rng, station, table, division_row):
+    """Checks the recommended stock and one other, and returns each stock's total."""
+    title, header, *rows = map(cells, table.splitlines())
+    noun = "dock" if station.docks == 1 else "docks"
+    assert title == [f"{station.name} ({station.docks} working {noun})"], title
+    assert header == ["Bikes", "No bike", "No dock", "Total"], title
+    assert [int(row[0]) for row in rows] == list(range(station.docks + 1)), title
+    assert [row for row in rows if len(row) != 4] == [division_row[2:] + ["<- recommended"]], title
+
+    start = rng.randrange(station.docks + 1)
+    check_figures((title, start), rows[start][1:4], follow(station.docks, start, station.chances))
+    return [float(row[3]) for row in rows]
 
 
 rng = random.Random(2027)
-city = [random_station(rng) for _ in range(STATIONS)]
-*tables, division, summary = run_program(city).split("\n\n")
-stocks = [int(row.split()[2]) for row in division.splitlines()[2:-1]]
-assert len(tables) == len(stocks) == STATIONS
+city = [random_station(rng, number) for number in range(STATIONS)]
+write_files(rng, city)
+command = [os.environ["PROGRAM"], "--fleet", str(FLEET), "stations.csv", "chances.csv"]
+*tables, division, summary = subprocess.check_output(command, encoding="utf-8").split("\n\n")
+assert len(tables) == STATIONS
 
-assigned, depot = map(int, re.search(r"(\d+) at stations, (\d+) in the depot", summary).groups())
-assert assigned == sum(stocks) and assigned + depot == FLEET
-assert depot == 0, "bikes should be scarce here, or the stations wouldn't compete for them"
+# Bikes should be scarce here, or the stations wouldn't compete for them.
+division_rows = check_division(city, division)
+assert sum(int(row[2]) for row in division_rows) == FLEET
+assert summary == f"Fleet of {FLEET}: {FLEET} at stations, 0 in the depot\n", summary
 
 gains, losses = [0], []  # The depot gains nothing from a bike.
-for name, ((docks, chances), table, stock) in enumerate(zip(city, tables, stocks)):
-    rows = table.splitlines()[2:]
-    assert len(rows) == docks + 1 and 0 <= stock <= docks, name
-    assert [at for at, row in enumerate(rows) if "recommended" in row] == [stock], name
-
-    curve = [[float(cell) for cell in row.split()[1:4]] for row in rows]
-    start = rng.randrange(docks + 1)
-    for printed, expected in zip(curve[start], follow(docks, start, chances)):
-        assert abs(printed - expected) <= ROUNDING, (name, start, printed, expected)
-
-    totals = [total for _, _, total in curve]
-    if stock < docks:
+for station, table, row in zip(city, tables, division_rows):
+    totals, stock = check_curve(rng, station, table, row), int(row[2])
+    if stock < station.docks:
         gains.append(totals[stock] - totals[stock + 1])
     if stock > 0:
         losses.append(totals[stock - 1] - totals[stock])
