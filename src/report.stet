@@ -2,9 +2,9 @@
 import big { Integer }
 import printf
 import unicode
-import ./curve { Curve, Point }
+import ./curve { Curve, Point, morning_count, turned_away }
 import ./plan { Plan }
-import ./station { Station }
+import ./station { Rider, Station }
 
 type Riders = Decimal(4)
 
@@ -36,11 +36,94 @@ fn curve_table(station: Station, curve: Curve, recommended: Int) -> Text {
 // Returns the bikes to leave at each station and in the depot, and the disappointments to expect.
 pub fn division(plan: Plan) -> Text {
   require not plan.curves.is_empty()
+  claim result
+    == "Recommended division\n{division_table(plan)}\n"
+      + "Fleet of {plan.fleet}: {plan.fleet - plan.depot} at stations, {plan.depot} in the depot\n"
+
+  """
+    Recommended division
+    {division_table(plan)}
+    Fleet of {plan.fleet}: {plan.stocks.sum()} at stations, {plan.depot} in the depot
+
+    """
+}
+
+fn division_table(plan: Plan) -> Text {
+  require not plan.curves.is_empty()
+  claim result == unicode.format_table(division_rows(plan), division_alignments)
+
+  unicode.format_table(division_rows(plan), division_alignments)
+}
+
+const division_alignments: List<unicode.Align> = [:left, :right, :right, :right, :right, :right]
+
+// The riders of one kind whom a station turns away, if it starts with the stock that's planned.
+spec fn planned_loss(plan: Plan, rider: Rider, at: Int) -> Int {
+  if not 0 <= at < min(plan.city.stations.size, plan.stocks.size) { return 0 }
+  station = plan.city.stations[at]
+  turned_away(rider, station.periods, station.docks, plan.stocks[at])
+}
+
+spec fn shows_station(row: [Text], plan: Plan, at: Int) -> Bool {
+  require 0 <= at < plan.city.stations.size, at < plan.stocks.size
+
+  station = plan.city.stations[at]
+  row.size == 6
+    and row[0] == station.name
+    and row[1] == signed_decimal(station.docks)
+    and row[2] == signed_decimal(plan.stocks[at])
+    and shows_riders(
+      row[3..],
+      planned_loss(plan, :renting, at),
+      planned_loss(plan, :returning, at),
+      morning_count(station.periods),
+    )
+}
+
+spec fn shows_all_stations(row: [Text], plan: Plan) -> Bool {
+  require plan.city.stations.size > 0
+
+  stations = plan.city.stations
+  row.size == 6
+    and row[0] == "All stations"
+    and row[1] == signed_decimal(stations.sum(station => station.docks))
+    and row[2] == signed_decimal(plan.stocks.sum())
+    and shows_riders(
+      row[3..],
+      range_list(0, stations.size).sum(at => planned_loss(plan, :renting, at)),
+      range_list(0, stations.size).sum(at => planned_loss(plan, :returning, at)),
+      morning_count(stations[0].periods),
+    )
+}
+
+// What a reader takes from a row's Bikes column.
+spec fn bikes_in(rows: [List<Text>], at: Int) -> Int {
+  if 0 <= at < rows.size and rows[at].size > 2 { parsed_int(rows[at][2]) else 0 } else { 0 }
+}
+
+fn division_rows(plan: Plan) -> List<List<Text>> {
+  require not plan.curves.is_empty()
+
+  spec count = plan.city.stations.size
+  claim result.size == count + 2
+  claim result[0] == ["Station", "Docks", "Bikes", "No bike", "No dock", "Total"]
+  claim every at in 0..count { shows_station(result[at + 1], plan, at) }
+  claim shows_all_stations(result[count + 1], plan)
+
+  // A crew that follows the table never runs out of docks, and is left with the depot's bikes.
+  claim every at, station in plan.city.stations { 0 <= bikes_in(result, at + 1) <= station.docks }
+  claim range_list(0, count).sum(at => bikes_in(result, at + 1)) + plan.depot == plan.fleet
 
   mornings = plan.curves[0].mornings  // A plan's curves all have the same.
   var rows: List<List<Text>> = [["Station", "Docks", "Bikes", "No bike", "No dock", "Total"]]
   var sum = Point.zero()
   for at, station in plan.city.stations {
+    invariant rows.size == at + 1
+    invariant rows[0] == ["Station", "Docks", "Bikes", "No bike", "No dock", "Total"]
+    invariant every i in 0..at { shows_station(rows[i + 1], plan, i) }
+    invariant sum.no_bike.value() == range_list(0, at).sum(i => planned_loss(plan, :renting, i))
+    invariant sum.no_dock.value() == range_list(0, at).sum(i => planned_loss(plan, :returning, i))
+
     stock = plan.stocks[at]
     point = plan.curves[at].points[stock]
     rows.push([station.name, "{station.docks}", "{stock}"] + point_cells(point, mornings))
@@ -48,17 +131,32 @@ pub fn division(plan: Plan) -> Text {
   }
 
   docks = plan.city.stations.sum(station => station.docks)
-  assigned = plan.stocks.sum()
-  rows.push(["All stations", "{docks}", "{assigned}"] + point_cells(sum, mornings))
-  """
-    Recommended division
-    {unicode.format_table(rows, [:left, :right, :right, :right, :right, :right])}
-    Fleet of {plan.fleet}: {assigned} at stations, {plan.depot} in the depot
+  rows.push(["All stations", "{docks}", "{plan.stocks.sum()}"] + point_cells(sum, mornings))
+  rows
+}
 
-    """
+// These are the cells under "No bike", "No dock" and "Total".
+spec fn shows_riders(cells: [Text], no_bike: Int, no_dock: Int, mornings: Int) -> Bool {
+  cells.size == 3
+    and shows_figure(cells[0], no_bike, mornings)
+    and shows_figure(cells[1], no_dock, mornings)
+    and shows_figure(cells[2], no_bike + no_dock, mornings)
+}
+
+// The cell reads as the riders to expect, to four decimal places, with a half going up.
+spec fn shows_figure(cell: Str, riders: Int, mornings: Int) -> Bool {
+  opaque
+  any units: Int {
+    cell == fixed_point_text(units, 4)
+      and big.is_rounded_quotient(units, riders * 10_000, mornings, :half_up)
+  }
 }
 
 fn point_cells(point: Point, mornings: Integer) -> List<Text> {
+  claim if mornings.value() > 0 {
+    shows_riders(result, point.no_bike.value(), point.no_dock.value(), mornings.value())
+  }
+
   [point.no_bike, point.no_dock, point.total()].map(riders => per_morning(riders, mornings).text())
 }
 
