@@ -46,8 +46,27 @@ fn read_city(options: Options) -> City {
 }
 
 fn run(options: Options) {
-  plan = Plan(read_city(options), options.fleet)
-  curves = if options.brief { "" } else { report.curves(plan) }
+  // What's printed is the plan for the city that was read, and for the fleet that was given.
+  claim before print_plan(plan, is_brief) {
+    any read_city(from) returned city { from == options and plan.city == city }
+      and plan.fleet == options.fleet
+      and is_brief == options.brief
+  }
+
+  claim print_plan.calls.size <= 1
+  claim if succeeds { print_plan returned _ }
+  claim never uses Stdout except [print_plan]
+
+  print_plan(Plan(read_city(options), options.fleet), options.brief)
+}
+
+fn print_plan(plan: Plan, is_brief: Bool) {
+  claim if succeeds and is_brief { io.printed() == report.division(plan).bytes }
+  claim if succeeds and not is_brief {
+    io.printed() == report.curves(plan).bytes + report.division(plan).bytes
+  }
+
+  curves = if is_brief { "" } else { report.curves(plan) }
   io.with_stdout(print => print(curves + report.division(plan))) catch e {
     fail Failure { trouble: :output_lost, message: "the output is incomplete: {e.text()}" }
   }

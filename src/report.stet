@@ -12,25 +12,63 @@ const units_per_rider = 10_000
 
 // Returns each station's curve, with a blank line after each.
 pub fn curves(plan: Plan) -> Text {
-  var text = ""
-  for at, station in plan.city.stations {
-    text += "{curve_table(station, plan.curves[at], recommended: plan.stocks[at])}\n"
-  }
+  claim result == range_list(0, plan.city.stations.size).flat_map(at => curve_table(plan, at).bytes)
 
+  var text = ""
+  for at in 0..plan.city.stations.size { text += curve_table(plan, at) }
   text
 }
 
-fn curve_table(station: Station, curve: Curve, recommended: Int) -> Text {
+fn curve_table(plan: Plan, at: Size) -> Text {
+  require at < plan.city.stations.size
+  claim result
+    == "{curve_title(plan.city.stations[at])}\n"
+      + unicode.format_table(curve_rows(plan, at), [:right; 4])
+      + "\n"
+
+  title = curve_title(plan.city.stations[at])
+  "{title}\n{unicode.format_table(curve_rows(plan, at), [:right; 4])}\n"
+}
+
+fn curve_title(station: Station) -> Text {
+  name = printf.replace_control_chars(station.name)
+  docks = station.docks.with_noun("working dock", "working docks")
+  "{name} ({docks})"
+}
+
+spec fn shows_stock(row: [Text], station: Station, stock: Int, recommended: Int) -> Bool {
+  (if stock == recommended { row.size == 5 and row[4] == "<- recommended" } else { row.size == 4 })
+    and row[0] == signed_decimal(stock)
+    and shows_riders(
+      row[1..4],
+      turned_away(:renting, station.periods, station.docks, stock),
+      turned_away(:returning, station.periods, station.docks, stock),
+      morning_count(station.periods),
+    )
+}
+
+fn curve_rows(plan: Plan, at: Size) -> List<List<Text>> {
+  require at < plan.city.stations.size
+
+  spec station = plan.city.stations[at]
+  claim result.size == station.docks + 2
+  claim result[0] == ["Bikes", "No bike", "No dock", "Total"]
+  claim every stock in 0..=station.docks {
+    shows_stock(result[stock + 1], station, stock, plan.stocks[at])
+  }
+
   var rows: List<List<Text>> = [["Bikes", "No bike", "No dock", "Total"]]
-  for stock, point in curve.points {
-    var row = ["{stock}"] + point_cells(point, curve.mornings)
-    if stock == recommended { row.push("<- recommended") }
+  for stock, point in plan.curves[at].points {
+    invariant rows.size == stock + 1
+    invariant rows[0] == ["Bikes", "No bike", "No dock", "Total"]
+    invariant every i in 0..stock { shows_stock(rows[i + 1], station, i, plan.stocks[at]) }
+
+    var row = ["{stock}"] + point_cells(point, plan.curves[at].mornings)
+    if stock == plan.stocks[at] { row.push("<- recommended") }
     rows.push(row)
   }
 
-  name = printf.replace_control_chars(station.name)
-  docks = station.docks.with_noun("working dock", "working docks")
-  "{name} ({docks})\n{unicode.format_table(rows, [:right; 4])}"
+  rows
 }
 
 // Returns the bikes to leave at each station and in the depot, and the disappointments to expect.
