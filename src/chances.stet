@@ -12,6 +12,11 @@ claim Fraction.units(certain) == 1
 // What's left over is the chance of nothing.
 pub data Chances { of_rental: Chance, of_return: Chance } where of_rental + of_return <= 1
 
+pub spec fn Chances.are_exactly(self, period: Period) -> Bool {
+  period.rentals * certain == @of_rental.units * period.outcomes()
+    and period.returns * certain == @of_return.units * period.outcomes()
+}
+
 // Takes each station's chances for one period, and splits that period into as few outcomes as will
 // express them all. The fewer the outcomes, the shorter the numbers in the curves.
 pub fn to_periods(by_station: [Chances]) -> List<Period> {
@@ -19,10 +24,7 @@ pub fn to_periods(by_station: [Chances]) -> List<Period> {
   claim every period in result { period.outcomes() == result[0].outcomes() }
 
   // No chance is rounded.
-  claim every i, period in result {
-    period.rentals * certain == by_station[i].of_rental.units * period.outcomes()
-      and period.returns * certain == by_station[i].of_return.units * period.outcomes()
-  }
+  claim every i, period in result { by_station[i].are_exactly(period) }
 
   unit = largest_unit(by_station)
   by_station.map(chances => {

@@ -1,11 +1,11 @@
 // Reads the planner's two files into a city, and refuses figures that are impossible, missing or
 // given twice.
-import time { TimeOfDay }
 import unicode
-import ./chances { Chances, to_periods }
+import ./chances { Chances }
 import ./plan { City }
 import ./sheet { Mistake, Sheet }
 import ./station { Station }
+import ./timetable { Row, Timetable }
 
 // The stations as they were listed, with no periods yet. `positions` finds one by its name's key.
 pub type StationList { stations: List<Station> = [], positions: Map<Text, Size> = Map() }
@@ -25,40 +25,35 @@ pub fn read_stations(text: Str) -> StationList {
   listed
 }
 
-// Every station needs a row for every time in the file. A row that was lost would otherwise make
-// its station look quiet, and cost it bikes.
 pub fn read_chances(text: Str, listed: StationList) -> City {
-  rows = read_rows_by_time(text, listed)
-  if rows.is_empty() { fail Mistake { message: "there are no periods" } }
+  timetable = read_timetable(text, listed)
+  if timetable.starts().is_empty() { fail Mistake { message: "there are no periods" } }
 
-  var stations = copy listed.stations
-  for start in rows.keys().sorted() {
-    by_station = List.filled_by(stations.size, at => {
-      rows[start].get(at)
-        else fail Mistake { message: "\"{stations[at].name}\" has no row for {start}" }
-    })
-
-    for at, period in to_periods(by_station) { stations[at].periods.push(period) }
+  stations = timetable.fill(listed.stations) catch gap {
+    fail Mistake { message: "\"{listed.stations[gap.station].name}\" has no row for {gap.start}" }
   }
 
   City { stations }
 }
 
-// Each time's chances are kept by the position of their station.
-fn read_rows_by_time(text: Str, listed: StationList) -> Map<TimeOfDay, Map<Size, Chances>> {
+fn read_timetable(text: Str, listed: StationList) -> Timetable {
   var sheet = Sheet(text, ["station", "time", "rental", "return"], optional: ["nothing"])
-  var rows = Map<TimeOfDay, Map<Size, Chances>>()
+  var timetable = Timetable()
   while sheet.next_row() {
-    name = sheet.text("station")
-    position = listed.positions.get(unicode.name_key(name))
-      else fail sheet.mistake("\"{name}\" isn't in the list of stations")
-    start = sheet.time("time")
-    if rows.get_or_insert(start, Map()).put(position, chances_in_row(sheet)) is not none {
-      fail sheet.mistake("\"{name}\" already has a row for {start}")
+    row = read_row(sheet, listed)
+    if not timetable.add(row) {
+      fail sheet.mistake("\"{sheet.text("station")}\" already has a row for {row.start}")
     }
   }
 
-  rows
+  timetable
+}
+
+fn read_row(sheet: Sheet, listed: StationList) -> Row {
+  name = sheet.text("station")
+  position = listed.positions.get(unicode.name_key(name))
+    else fail sheet.mistake("\"{name}\" isn't in the list of stations")
+  Row { station: position, start: sheet.time("time"), chances: chances_in_row(sheet) }
 }
 
 fn chances_in_row(sheet: Sheet) -> Chances {
