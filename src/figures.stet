@@ -5,12 +5,28 @@ import ./chances { Chances }
 import ./plan { City }
 import ./sheet { Mistake, Sheet }
 import ./station { Station }
-import ./timetable { Row, Timetable }
+import ./timetable { Row, Timetable, are_filled_from, have_same_names_and_docks, is_complete }
 
 // The stations as they were listed, with no periods yet. `positions` finds one by its name's key.
 pub type StationList { stations: List<Station> = [], positions: Map<Text, Size> = Map() }
+  // A name finds its own station and no other, so none is listed twice.
+  claim every at, station in @stations {
+    if unicode.name_key(station.name) returns key { @positions.get(key) == at }
+  }
+  claim every key, at in @positions {
+    at < @stations.size and unicode.name_key(@stations[at].name) == key
+  }
 
 pub fn read_stations(text: Str) -> StationList {
+  // The file is read to its end, and each row makes one station, in order.
+  claim if succeeds {
+    read_station.calls.map(call => call.result) == result.stations.map(station => some(station))
+  }
+
+  claim if succeeds {
+    last Sheet.next_row returned false and Sheet.next_row.calls.size == result.stations.size + 1
+  }
+
   var sheet = Sheet(text, ["station", "working_docks"]), listed = StationList {}
   while sheet.next_row() {
     name = sheet.text("station")
@@ -18,14 +34,37 @@ pub fn read_stations(text: Str) -> StationList {
       fail sheet.mistake("\"{name}\" is listed twice")
     }
 
-    listed.stations.push(Station { name, docks: sheet.docks("working_docks"), periods: [] })
+    listed.stations.push(read_station(sheet))
   }
 
   if listed.stations.is_empty() { fail Mistake { message: "there are no stations" } }
   listed
 }
 
+fn read_station(sheet: Sheet) -> Station {
+  claim if succeeds {
+    result.name == sheet.text("station") and parsed_int(sheet.text("working_docks")) == result.docks
+  }
+
+  Station { name: sheet.text("station"), docks: sheet.docks("working_docks"), periods: [] }
+}
+
 pub fn read_chances(text: Str, listed: StationList) -> City {
+  // The city has the listed stations, and each has its own rows' chances in order of time.
+  claim if succeeds {
+    have_same_names_and_docks(result.stations, listed.stations)
+      and any read_timetable(from, known) returned gathered {
+        from == text
+          and identical(known, listed)
+          and are_filled_from(result.stations, gathered.rows, gathered.starts())
+      }
+  }
+
+  // Once the rows have been read, they're refused just if there are none, or one is missing.
+  claim every read_timetable(_, _) returned gathered {
+    succeeds == (gathered.rows.size > 0 and is_complete(gathered.rows, listed.stations.size))
+  }
+
   timetable = read_timetable(text, listed)
   if timetable.starts().is_empty() { fail Mistake { message: "there are no periods" } }
 
@@ -37,6 +76,15 @@ pub fn read_chances(text: Str, listed: StationList) -> City {
 }
 
 fn read_timetable(text: Str, listed: StationList) -> Timetable {
+  // The file is read to its end, and the timetable has just its rows.
+  claim if succeeds {
+    read_row.calls.map(call => call.result) == result.rows.map(row => some(row))
+  }
+
+  claim if succeeds {
+    last Sheet.next_row returned false and Sheet.next_row.calls.size == result.rows.size + 1
+  }
+
   var sheet = Sheet(text, ["station", "time", "rental", "return"], optional: ["nothing"])
   var timetable = Timetable()
   while sheet.next_row() {
@@ -50,6 +98,20 @@ fn read_timetable(text: Str, listed: StationList) -> Timetable {
 }
 
 fn read_row(sheet: Sheet, listed: StationList) -> Row {
+  // A row goes to the station that it names, with the figures from its own columns.
+  claim if succeeds {
+    result.station < listed.stations.size
+      and unicode.name_key(listed.stations[result.station].name)
+        == unicode.name_key(sheet.text("station"))
+      and result.start == sheet.time("time")
+      and result.chances.of_rental == sheet.chance("rental")
+      and result.chances.of_return == sheet.chance("return")
+  }
+
+  claim if succeeds and sheet.cell("nothing") is not none {
+    sheet.chance("rental") + sheet.chance("return") + sheet.chance("nothing") == 1
+  }
+
   name = sheet.text("station")
   position = listed.positions.get(unicode.name_key(name))
     else fail sheet.mistake("\"{name}\" isn't in the list of stations")

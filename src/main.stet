@@ -39,6 +39,16 @@ fn wrong_figures(file: cli.File, mistake: Mistake) -> Failure {
 }
 
 fn read_city(options: Options) -> City {
+  // The city is the one in the two files that were named.
+  claim before figures.read_stations(text) { read_file(options.stations) returned text }
+  claim before figures.read_chances(text, listed) {
+    read_file(options.chances) returned text
+      and last figures.read_stations returned stations
+      and identical(stations, listed)
+  }
+
+  claim if succeeds { last figures.read_chances returned city and result == city }
+
   station_text = read_file(options.stations)
   chance_text = read_file(options.chances)
   listed = figures.read_stations(station_text) catch e { fail wrong_figures(options.stations, e) }

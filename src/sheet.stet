@@ -22,9 +22,16 @@ const any_separator = ascii_set_where(byte => separators.any(separator => separa
 // A file's header, as the keys of its names, and the row that was read last.
 pub type Sheet { reader: csv.Reader, header: List<Text> }
 
+spec fn Sheet.times_named(self, column: Str) -> Int { @header.count(name => name == column) }
+
 // The header has to have each of `columns` once, and may have each of `optional` once, in any order
 // and any case. Its other names don't matter.
 pub fn Sheet.new(text: Str, columns: [Str], optional: [Str] = []) -> Sheet {
+  claim if succeeds {
+    (every column in columns { result.times_named(column) == 1 })
+      and every column in optional { result.times_named(column) <= 1 }
+  }
+
   sheet = read_header(text, separator_for(text, columns))
   if columns.first_where(column => not sheet.header.has(column)) is some(missing) {
     fail Mistake { message: "the header has no column \"{missing}\"" }
@@ -69,6 +76,9 @@ fn is_filler(cell: Str) -> Bool { cell.split_in(any_separator).all(part => part.
 
 // Moves to the next row that isn't blank, or returns false if there's none.
 pub fn Sheet.next_row(edit self) -> Bool {
+  claim @header == old @header
+  claim if succeeds and result { @reader.row.size == @header.size }
+
   if not next_filled_row(edit @reader) { return false }
 
   // With a cell too few or too many, the others may be under the wrong names.
@@ -83,6 +93,13 @@ pub fn Sheet.mistake(self, message: Str) -> Mistake { Mistake { line: @reader.li
 
 // Returns none if the cell is blank, or the file has no such column.
 pub fn Sheet.cell(self, column: Str) -> Str? {
+  // It's the cell under that name.
+  claim if result is some(found) {
+    any at, name in @header {
+      name == column and at < @reader.row.size and found == unicode.trim(@reader.row[at])
+    }
+  }
+
   text = unicode.trim(@reader.row[try @header.find(column)])
   if text.is_empty() { none } else { text }
 }
