@@ -64,6 +64,17 @@ test "a mistake in the figures names its file, and prints no plan" with scenario
   })
 }
 
+test "a lost or a repeated row prints no plan" with scenarios {
+  with_tool(() => {
+    write_file("c.csv", chance_sheet.replace("Sol,07:01,0,1,0", ""))
+    expect run_command("--fleet 1 s.csv c.csv")
+      == refused(1, `c.csv: "Sol" has no row for 07:01:00`)
+    write_file("c.csv", "{chance_sheet}\nSol,07:01,0,1,0")
+    expect run_command("--fleet 1 s.csv c.csv")
+      == refused(1, `c.csv: line 6: "Sol" already has a row for 07:01:00`)
+  })
+}
+
 test "a file that can't be read exits with 2" with scenarios {
   with_tool(() => {
     expect run_command("--fleet 1 s.csv x") == refused(2, "x: no such file or folder")

@@ -41,3 +41,11 @@ test "the last bike goes to a station that needs it more by one part in 10^36" {
   luna = Station { name: "Luna", docks: 1, periods: [busier, calmer] }
   expect Plan(City { stations: [sol, luna] }, 1).stocks == [0, 1]
 }
+
+test "a tie goes to the station that's listed first, whatever its name and size" {
+  periods: List<Period> = [Period { rentals: 1, returns: 0, quiet: 1 }]
+  sol = Station { name: "Sol", docks: 1, periods }
+  luna = Station { name: "Luna", docks: 3, periods }
+  expect Plan(City { stations: [sol, luna] }, 1).stocks == [1, 0]
+  expect Plan(City { stations: [luna, sol] }, 1).stocks == [1, 0]
+}
