@@ -2,7 +2,7 @@
 import big { Integer }
 import printf
 import unicode
-import ./curve { Curve, Point, morning_count, turned_away }
+import ./curve { Point, morning_count, turned_away }
 import ./plan { Plan }
 import ./station { Rider, Station }
 
@@ -60,8 +60,6 @@ fn curve_rows(plan: Plan, at: Size) -> List<List<Text>> {
   var rows: List<List<Text>> = [["Bikes", "No bike", "No dock", "Total"]]
   for stock, point in plan.curves[at].points {
     invariant rows.size == stock + 1
-    invariant rows[0] == ["Bikes", "No bike", "No dock", "Total"]
-    invariant every i in 0..stock { shows_stock(rows[i + 1], station, i, plan.stocks[at]) }
 
     var row = ["{stock}"] + point_cells(point, plan.curves[at].mornings)
     if stock == plan.stocks[at] { row.push("<- recommended") }

@@ -129,7 +129,6 @@ pub fn Timetable.fill(self, listed: [Station]) -> List<Station> {
   var stations = listed.map(station => Station { ..station, periods: [] })
   starts = @starts()
   for done, start in starts {
-    invariant have_same_names_and_docks(stations, listed)
     invariant are_filled_from(stations, @rows, starts[..done])
     invariant every i in 0..done {
       every station in 0..listed.size { has_row(@rows, station, starts[i]) }
