@@ -5,6 +5,7 @@
 - **Is finding no dock as bad as finding no bike?** Taken as yes. Each counts as one disappointment.
 - **Does a disappointed rider try the next station?** Taken as no. The figures don't say which stations are near each other, so each is followed alone, and a rider who's turned away leaves its stock as it was.
 - **Is there a largest station?** The spec gives none, so none is set. A dock count that's mistyped in the millions is worked out like any other, and may use up the memory.
+- **Should a period that's lost for every station be refused?** Taken as no. Times needn't be evenly spaced, so nothing shows that it's gone. In a city of one station, that's true of any lost row.
 
 ## Rules that must always hold
 1. A station never holds fewer than zero bikes or more than its working docks.

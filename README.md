@@ -49,19 +49,37 @@ The arithmetic is exact, so the time grows with the decimal places and with the 
 
 ## What's proved
 
-For any fleet, and any city once its files have been read (see `Plan` in src/plan.stet):
+**Reading** (src/figures.stet and src/timetable.stet). These proofs start from a file's rows and the values in their cells. Finding those in its text is only tested.
+
+- Each row of the stations file makes one station, in order, with its name and docks. No two stations have names that match.
+- Each row of chances goes to the station that it names. Whatever the order of the rows, a station gets one period for each time, from the earliest, with exactly its own row's chances.
+- Two rows for one station and time are refused. So is a station with no row for a time that another has, a `nothing` that doesn't make the chances add up to 1, and a header that lacks a column that's asked for, or has it twice.
+- Once the rows of chances have all been read, they're accepted unless there are none or one is missing.
+
+**Planning,** for any city and any fleet (see `Plan` in src/plan.stet):
 
 - No station is given fewer than zero bikes or more than its working docks, and no rider takes it outside them.
 - Bikes assigned plus bikes left in the depot equal the fleet.
 - Each curve is exactly the expected riders who find no bike and no free dock, as `turned_away` in src/curve.stet defines them.
 - Moving one bike between stations never improves the division. Nor does any other division of the fleet, and any that sends fewer bikes out is worse.
 
-Two smaller steps are proved by themselves. Turning a period's decimal chances into whole numbers changes none of them, and rounding a figure for print changes it by at most 0.00005.
+**Printing** (src/report.stet, and `run` in src/main.stet). These proofs stop at the cells that are handed to the library's `unicode.format_table`. How it lines them up is only tested.
+
+- The division has a row for each station, in order, with its name, docks, planned bikes and the disappointments for that stock. "All stations" has their sums, taken before rounding.
+- Every number in the Bikes column fits its station, and the stations' bikes plus the depot's on the last line equal the fleet.
+- A curve has a row for each stock with that stock's disappointments, and just the planned one is marked.
+- Each figure is the exact one rounded to four decimal places, with a half going up.
+- A run that succeeds prints just these tables, once, for the city that was read and the fleet in the options. `--brief` leaves out the curves. If the figures are refused, no plan is printed.
 
 ## What's only tested
 
-- Reading the files, refusing wrong figures, and giving each station its own periods in order.
-- Putting each figure in its place in the tables, adding up the "All stations" row, and who wins a tie.
-- That `turned_away` means what the spec does. Curves are compared with playing out every possible morning at small stations, and with a separate model of 600 stations in test/large_city.py, which needs Python 3.
+- Finding a file's separator, header, rows and cells, and ignoring blank rows and other columns.
+- Reading a cell as a chance or a time, and which names match: case and outer spaces don't count, and accents do.
+- That a valid header or row is accepted, and that an impossible chance gets a message. Generated cities are read from shuffled rows, and again with a row lost or repeated.
+- Reading the options and the files, the words of each refusal, and the exit codes.
+- Lining up the tables, each curve's title, and who wins a tie.
+- That `turned_away` means what the spec does. Curves are compared with playing out every possible morning at small stations. test/large_city.py, which needs Python 3, gives the built program 600 stations in shuffled rows. It checks every cell of the division, and up to two stocks on each curve, against a separate model.
 
-Indexes and overflow are checked at run time, and so is that all stations' chances are counted in the same units. The proofs are about runs that finish.
+## What's checked at run time
+
+Indexes, overflow and the ranges of types, where the compiler hasn't proved them, and that all stations' chances are counted in the same units. The proofs are about runs that finish, and rely on the claims of Stet's libraries.
