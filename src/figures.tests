@@ -164,3 +164,21 @@ test "only the first mistake is reported" {
   expect refusal("Sol,2\nLuna,2", "Sol,7:00,0,0,\nSol,7:00,0,0,\nMar,25:00,2,0,")
     == `line 3: "Sol" already has a row for 07:00:00`
 }
+
+test "a zero-width space doesn't stand in for a name" {
+  expect refusal("\u{200b},2", "\u{200b},7:00,0,0,") == "line 2: station is blank"
+}
+
+test "a zero-width space doesn't hide a station that's listed twice" {
+  expect refusal("Sol,2\nSol\u{200b},2", "Sol,7:00,1,0,\nSol\u{200b},7:00,1,0,")
+    == `line 3: "Sol" is listed twice`
+}
+
+test "a zero-width space doesn't hide the column that checks the chances" {
+  listed = read_stations("station,working_docks\nSol,2")
+  text = "station,time,rental,return,nothing\u{200b}\nSol,7:00,0.5,0.25,0.9"
+  expect read_chances(text, listed) fails Mistake {
+    line: some(2),
+    message: "rental, return and nothing must add up to exactly 1",
+  }
+}
