@@ -93,6 +93,14 @@ pub fn Sheet.mistake(self, message: Str) -> Mistake { Mistake { line: @reader.li
 
 // Returns none if the cell is blank, or the file has no such column.
 pub fn Sheet.cell(self, column: Str) -> Str? {
+  // A blank cell is never taken for a value, and a filled one is never passed over.
+  claim if result is some(found) { not found.is_blank() }
+  claim if result is none and @header.has(column) {
+    any at, name in @header {
+      name == column and at < @reader.row.size and @reader.row[at].is_blank()
+    }
+  }
+
   // It's the cell under that name.
   claim if result is some(found) {
     any at, name in @header {

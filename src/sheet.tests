@@ -92,3 +92,23 @@ test "a quote that isn't closed is refused, and doesn't swallow the rows after i
   expect read_all("a;b;\"nota\nSol;2;x") fails Mistake { line: some(1), .. }
   expect read_all("a;b;nota\nSol;2;\"x\nLuna;3;y") fails Mistake { line: some(2), .. }
 }
+
+// These are all the characters that a blank row can be made of, apart from separators.
+const spaces: List<Char> = List
+  .filled_by(0x10000, code => code)
+  .filter_map(code => Char.of(u32(code)))
+  .filter(char => "{char}".is_blank())
+
+fn spaces_from(picks: [u8]) -> Text {
+  picks.map(pick => "{spaces[Int(pick) % spaces.size]}").join("")
+}
+
+test "no kind of space around a name or a cell changes what's read" (left: [u8], right: [u8]) {
+  before = spaces_from(left)
+  after = spaces_from(right)
+  [a, b, sol, blank] = ["a", "b", "Sol", ""].map(cell => "\"{before}{cell}{after}\"")
+    else panic("there are four cells")
+  sheet = first_row("{a},{b}\n{sol},{blank}")
+  expect sheet.cell("a") == "Sol"
+  expect sheet.cell("b") is none
+}
