@@ -21,6 +21,7 @@
 - Each printed figure is rounded by itself, with a half going up, so a total's last digits may differ from the sum of its printed parts.
 - Stations are printed in the order, and with the spelling, of the stations file.
 - Names of stations and columns match whatever their case and the spaces around them. Accents count.
+- Spaces around any cell are dropped. Wherever spaces don't count, nor do zero-width ones.
 - Columns may come in any order. One that's read is refused if the header has it twice. Other columns are ignored, even if their names repeat.
 - Blank rows are ignored, above the header too. A row is blank if it has only spaces and separators.
 - Any other row needs exactly one cell for each column of the header, counting those that are ignored.

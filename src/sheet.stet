@@ -59,9 +59,14 @@ fn separator_for(text: Str, columns: [Str]) -> csv.Separator {
 
 fn read_header(text: Str, separator: csv.Separator) -> Sheet {
   var reader = csv.reader(text, separator), header = List<Text>()
-  if next_filled_row(edit reader) { header = reader.row.map(name => unicode.name_key(name)) }
+  if next_filled_row(edit reader) { header = reader.row.map(column_key) }
   Sheet { reader, header }
 }
+
+fn column_key(name: Str) -> Text { unicode.name_key(without_spaces(name)) }
+
+// `unicode.trim` would leave the zero-width spaces, which come along with pasted text.
+fn without_spaces(cell: Str) -> Str { unicode.trim_where(cell, char => "{char}".is_blank()) }
 
 fn next_filled_row(edit reader: csv.Reader) -> Bool {
   loop {
@@ -93,23 +98,21 @@ pub fn Sheet.mistake(self, message: Str) -> Mistake { Mistake { line: @reader.li
 
 // Returns none if the cell is blank, or the file has no such column.
 pub fn Sheet.cell(self, column: Str) -> Str? {
-  // A blank cell is never taken for a value, and a filled one is never passed over.
-  claim if result is some(found) { not found.is_blank() }
-  claim if result is none and @header.has(column) {
+  // It's the cell under that name. A blank one is never taken for a value, and a filled one is
+  // never passed over.
+  claim if not @header.has(column) {
+    result is none
+  } else {
     any at, name in @header {
-      name == column and at < @reader.row.size and @reader.row[at].is_blank()
+      name == column
+        and at < @reader.row.size
+        and (result is none) == @reader.row[at].is_blank()
+        and if result is some(found) { found == without_spaces(@reader.row[at]) }
     }
   }
 
-  // It's the cell under that name.
-  claim if result is some(found) {
-    any at, name in @header {
-      name == column and at < @reader.row.size and found == unicode.trim(@reader.row[at])
-    }
-  }
-
-  text = unicode.trim(@reader.row[try @header.find(column)])
-  if text.is_empty() { none } else { text }
+  cell = @reader.row[try @header.find(column)]
+  if cell.is_blank() { none } else { without_spaces(cell) }
 }
 
 pub fn Sheet.text(self, column: Str) -> Str {
