@@ -112,3 +112,16 @@ test "no kind of space around a name or a cell changes what's read" (left: [u8],
   expect sheet.cell("a") == "Sol"
   expect sheet.cell("b") is none
 }
+
+test "a header with a wrong quote is told of that quote, on its own line" {
+  unclosed = "a quote isn't closed"
+  expect read_all("a;b;\"nota\nSol;2;x") fails mistake
+    and mistake.describe() == "line 1: {unclosed}"
+  expect read_all("\"\";\"\"\n\"a\";\"b\";\"nota\nSol;2;x") fails other
+    and other.describe() == "line 2: {unclosed}"
+}
+
+test "a header with a wrong quote isn't told that it lacks a column that it has" {
+  expect read_all("a,b,calle;\"piso\"\nSol,2,x") fails mistake
+    and mistake.describe() == "line 1: an unquoted cell contains a quote"
+}
