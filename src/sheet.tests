@@ -125,3 +125,31 @@ test "a header with a wrong quote isn't told that it lacks a column that it has"
   expect read_all("a,b,calle;\"piso\"\nSol,2,x") fails mistake
     and mistake.describe() == "line 1: an unquoted cell contains a quote"
 }
+
+table Flaw          | cell: Str {
+  unclosed          | "\"x"
+  bare              | "x\"y"
+  text_after        | "\"x\"y"
+  after_a_line      | "\"x\ny\"z"
+  after_a_comma     | "x,\"y\"z"
+  after_a_semicolon | "x;\"y\"z"
+  lone_cr           | "x\ry"
+}
+
+type Position = Int where 0 <= it <= 2
+
+data FlawedHeader { flaw: Flaw, at: Position, blank_rows: Position, is_quoted: Bool }
+
+test "a header's flaw is reported as if the separator were known" (header: FlawedHeader) {
+  separator = each(separators)
+  between = "{Char(separator)}"
+  quote = if header.is_quoted { "\"" } else { "" }
+  var names: List<Text> = ["{quote}a{quote}", "{quote}b{quote}"]
+  names.insert(header.at, header.flaw.cell)
+  blank_row = "{quote}{quote}{between}{quote}{quote}\n"
+  text = blank_row.repeat(header.blank_rows) + names.join(between)
+
+  expect csv.rows(text, separator) fails error
+    and Sheet(text, ["a", "b"]) fails mistake
+    and mistake.describe() == "line {error.line}: {error.kind.message()}"
+}
