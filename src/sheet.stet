@@ -32,7 +32,7 @@ pub fn Sheet.new(text: Str, columns: [Str], optional: [Str] = []) -> Sheet {
       and every column in optional { result.times_named(column) <= 1 }
   }
 
-  sheet = read_header(text, separator_for(text, columns))
+  sheet = read_header(text, separator_for(text, columns)) catch e { fail mistake_from(e) }
   if columns.first_where(column => not sheet.header.has(column)) is some(missing) {
     fail Mistake { message: "the header has no column \"{missing}\"" }
   }
@@ -50,11 +50,22 @@ pub fn Sheet.new(text: Str, columns: [Str], optional: [Str] = []) -> Sheet {
 // the rows could be misled by blank rows, or by the commas in a column that isn't read.
 fn separator_for(text: Str, columns: [Str]) -> csv.Separator {
   best = separators.max_by(separator => {
-    sheet = read_header(text, separator) catch _ { return -1 }
-    columns.count(column => sheet.header.has(column))
+    (names, is_readable) = names_found_by(separator, text)
+    (columns.count(column => names.has(column)), is_readable)
   })
 
   best else panic("there are separators to try")
+}
+
+// A header that can't be read still has to find its own separator, or the wrong mistake would be
+// reported. So then its names are taken from the lines up to the mistake, without their quotes.
+fn names_found_by(separator: csv.Separator, text: Str) -> (List<Text>, Bool) {
+  sheet = read_header(text, separator) catch e {
+    unquoted = text.lines().first_items(e.line).map(line => line.replace("\"", ""))
+    return (unquoted.flat_map(line => line.split(separator).map(column_key)), false)
+  }
+
+  (sheet.header, true)
 }
 
 fn read_header(text: Str, separator: csv.Separator) -> Sheet {
@@ -69,11 +80,11 @@ fn column_key(name: Str) -> Text { unicode.name_key(without_spaces(name)) }
 fn without_spaces(cell: Str) -> Str { unicode.trim_where(cell, char => "{char}".is_blank()) }
 
 fn next_filled_row(edit reader: csv.Reader) -> Bool {
-  loop {
-    has_row = reader.next() catch e { fail mistake_from(e) }
-    if not has_row { return false }
+  while reader.next() {
     if not reader.row.all(cell => is_filler(cell)) { return true }
   }
+
+  false
 }
 
 // A blank row may have been written with another separator than the file's.
@@ -84,7 +95,8 @@ pub fn Sheet.next_row(edit self) -> Bool {
   claim @header == old @header
   claim if succeeds and result { @reader.row.size == @header.size }
 
-  if not next_filled_row(edit @reader) { return false }
+  has_row = next_filled_row(edit @reader) catch e { fail mistake_from(e) }
+  if not has_row { return false }
 
   // With a cell too few or too many, the others may be under the wrong names.
   if @reader.row.size != @header.size {
