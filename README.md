@@ -63,20 +63,20 @@ The arithmetic is exact, so the time grows with the decimal places and with the 
 - Each curve is exactly the expected riders who find no bike and no free dock, as `turned_away` in src/curve.stet defines them.
 - Moving one bike between stations never improves the division. Nor does any other division of the fleet, and any that sends fewer bikes out is worse.
 
-**Printing** (src/report.stet, and `run` in src/main.stet). These proofs stop at the cells that are handed to the library's `unicode.format_table`. How it lines them up is only tested.
+**Printing** (src/report.stet and src/main.stet). These proofs stop at the cells that are handed to the library's `unicode.format_table`. How it lines them up is only tested.
 
 - The division has a row for each station, in order, with its name, docks, planned bikes and the disappointments for that stock. "All stations" has their sums, taken before rounding.
 - Every number in the Bikes column fits its station, and the stations' bikes plus the depot's on the last line equal the fleet.
 - A curve has a row for each stock with that stock's disappointments, and just the planned one is marked.
 - Each figure is the exact one rounded to four decimal places, with a half going up.
-- A run that succeeds prints just these tables, once, for the city that was read and the fleet in the options. `--brief` leaves out the curves. If the figures are refused, no plan is printed.
+- Once its options are read, the command exits with 0 only if it printed just these tables, once, for the city that was read and the fleet in those options. `--brief` leaves out the curves. If the figures are refused, no plan is printed.
 
 ## What's only tested
 
 - Finding a file's separator, header, rows and cells, and ignoring blank rows and other columns.
 - Reading a cell as a chance or a time, and which names match: case and outer spaces don't count, and accents do.
 - That a valid header or row is accepted, and that an impossible chance gets a message. Generated cities are read from shuffled rows, and again with a row lost or repeated.
-- Reading the options and the files, the words of each refusal, and the exit codes.
+- Reading the options and the files, the words of each refusal, and which exit code each failure gets.
 - Lining up the tables, each curve's title, and who wins a tie.
 - That `turned_away` means what the spec does. Curves are compared with playing out every possible morning at small stations. test/large_city.py, which needs Python 3, gives the built program 600 stations in shuffled rows. It checks every cell of the division, and up to two stocks on each curve, against a separate model.
 

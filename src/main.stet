@@ -83,6 +83,17 @@ fn print_plan(plan: Plan, is_brief: Bool) {
 }
 
 fn main() -> u8 {
+  // It plans once, with the options that were typed, and prints nothing else but the help.
+  claim before run(planned) {
+    any cli.read<Options>(_, _, _, _, _) returned typed { planned == typed }
+  }
+
+  claim run.calls.size <= 1
+  claim never uses Stdout except [run, cli.read, cli.report]
+
+  // Once the options are read, it exits with 0 just if the whole plan was printed.
+  claim if cli.read<Options> returned _ { (result == 0) == run returned _ }
+
   options = cli.read<Options>("bikes-at-dawn") catch e { return cli.report(e) }
   run(options) catch e {
     return io.report(e.trouble.exit_code, "bikes-at-dawn: {system.unquoted_line(e.message)}")
