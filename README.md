@@ -51,9 +51,11 @@ The arithmetic is exact, so the time grows with the decimal places and with the 
 
 **Reading** (src/figures.stet and src/timetable.stet). These proofs start from a file's rows and the values in their cells. Finding those in its text is only tested.
 
+- A column's value comes from the cell under its name, and is missing just if that cell is blank or there's no such column.
 - Each row of the stations file makes one station, in order, with its name and docks. No two stations have names that match.
 - Each row of chances goes to the station that it names. Whatever the order of the rows, a station gets one period for each time, from the earliest, with exactly its own row's chances.
 - Two rows for one station and time are refused. So is a station with no row for a time that another has, a `nothing` that doesn't make the chances add up to 1, and a header that lacks a column that's asked for, or has it twice.
+- A row's chances, once they're read, are accepted if they could all be true.
 - Once the rows of chances have all been read, they're accepted unless there are none or one is missing.
 
 **Planning,** for any city and any fleet (see `Plan` in src/plan.stet):

@@ -19,6 +19,7 @@ pub type StationList { stations: List<Station> = [], positions: Map<Text, Size> 
 
 pub fn read_stations(text: Str) -> StationList {
   // The file is read to its end, and each row makes one station, in order.
+  claim before Sheet.new(from, _, _) { from == text }
   claim if succeeds {
     read_station.calls.map(call => call.result) == result.stations.map(station => some(station))
   }
@@ -77,6 +78,8 @@ pub fn read_chances(text: Str, listed: StationList) -> City {
 
 fn read_timetable(text: Str, listed: StationList) -> Timetable {
   // The file is read to its end, and the timetable has just its rows.
+  claim before Sheet.new(from, _, _) { from == text }
+  claim before read_row(_, known) { identical(known, listed) }
   claim if succeeds {
     read_row.calls.map(call => call.result) == result.rows.map(row => some(row))
   }
@@ -119,6 +122,15 @@ fn read_row(sheet: Sheet, listed: StationList) -> Row {
 }
 
 fn chances_in_row(sheet: Sheet) -> Chances {
+  // Chances that could all be true are never refused.
+  claim if sheet.chance("rental") returns rental and sheet.chance("return") returns bike_return {
+    if sheet.cell("nothing") is none {
+      succeeds == (rental + bike_return <= 1)
+    } else if sheet.chance("nothing") returns nothing {
+      succeeds == (rental + bike_return + nothing == 1)
+    }
+  }
+
   of_rental = sheet.chance("rental")
   of_return = sheet.chance("return")
   of_rider = of_rental + of_return

@@ -128,6 +128,8 @@ pub fn Sheet.cell(self, column: Str) -> Str? {
 }
 
 pub fn Sheet.text(self, column: Str) -> Str {
+  claim if @cell(column) is some(cell) { succeeds and result == cell } else { fails }
+
   @cell(column) else fail @mistake("{column} is blank")
 }
 
