@@ -76,8 +76,9 @@ The arithmetic is exact, so the time grows with the decimal places and with the 
 ## What's only tested
 
 - Finding a file's separator, header, rows and cells, and ignoring blank rows and other columns.
-- Reading a cell as a chance or a time, and which names match: case and outer spaces don't count, and accents do.
-- That a valid header or row is accepted, and that an impossible chance gets a message. Generated cities are read from shuffled rows, and again with a row lost or repeated.
+- Reading a cell as a chance or a time. Generated rows are written with each separator and read back.
+- Dropping the spaces around a cell, and which names match: case and outer spaces don't count, and accents do.
+- That a valid header or row is accepted, and that a chance outside 0 to 1 gets a message. Generated cities are read from shuffled rows, and again with a row lost or repeated.
 - Reading the options and the files, the words of each refusal, and which exit code each failure gets.
 - Lining up the tables, each curve's title, and who wins a tie.
 - That `turned_away` means what the spec does. Curves are compared with playing out every possible morning at small stations. test/large_city.py, which needs Python 3, gives the built program 600 stations in shuffled rows. It checks every cell of the division, and up to two stocks on each curve, against a separate model.

@@ -51,3 +51,10 @@ test "a name can't control the terminal" {
   plan = plan_for("Sol\u{1b}[2J", fleet: 1)
   expect not (curves(plan) + division(plan)).contains("\u{1b}")
 }
+
+test "a long name is printed whole, over its curve and in the division" {
+  name = "Intercambiador de la Avenida de América, salida a Príncipe de Vergara"
+  plan = plan_for(name, fleet: 1)
+  expect curves(plan).lines()[0] == "{name} (1 working dock)"
+  expect division(plan).lines()[2].starts_with("{name}  ")
+}

@@ -153,3 +153,44 @@ test "a header's flaw is reported as if the separator were known" (header: Flawe
     and Sheet(text, ["a", "b"]) fails mistake
     and mistake.describe() == "line {error.line}: {error.kind.message()}"
 }
+
+type Visible = u8 where '!' <= it <= '~'
+type Millisecond = Int where 0 <= it < 24 * 60 * 60 * 1000
+type Units = Int where 0 <= it <= 1_000_000_000_000_000_000
+
+// The name is `middle` between two visible characters.
+data Written { ends: [Visible; 2], middle: Text, docks: Docks, time: Millisecond, chance: Units }
+
+fn Written.name(self) -> Text { "{Char(@ends[0])}{@middle}{Char(@ends[1])}" }
+
+fn Written.cells(self, decimal_mark: Str) -> List<Text> {
+  one = 1_000_000_000_000_000_000
+  chance = "{@chance / one}{decimal_mark}{(@chance % one).zero_pad(18)}"
+  [@name(), "{@docks}", "{TimeOfDay.from_ms_since_midnight(@time)}", chance]
+}
+
+test "every row that's written is read back, to its last digit" (rows: [Written]) {
+  decimal_mark = each(".", ",")
+  var writer = csv.Writer.for_programs(each(separators))
+  writer.write_row(["name", "docks", "time", "chance"])
+  for row in rows { writer.write_row(row.cells(decimal_mark)) }
+
+  text = writer.take_text()
+  var sheet = Sheet(text, ["name", "docks", "time", "chance"])
+  for row in rows {
+    has_row = sheet.next_row()
+    expect has_row
+    expect sheet.text("name") == row.name()
+    expect sheet.docks("docks") == row.docks
+    expect sheet.time("time").ms_since_midnight() == row.time
+    expect sheet.chance("chance").units == row.chance
+  }
+
+  has_more = sheet.next_row()
+  expect not has_more
+}
+
+test "a chance's nineteenth decimal place is refused, and not dropped" {
+  expect chance_in("0.1234567890123456789") fails Mistake { .. }
+  expect chance_in("0.1234567890123456780") == 0.123456789012345678
+}
