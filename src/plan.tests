@@ -16,18 +16,19 @@ test "a plan matches trying every division" (stations: [SmallStation; 3], fleet:
     Plan(City { stations: stations.map(small => model.station_of(small.docks, small.dice)) }, fleet)
   curves = stations.map(small => small.played_curve())
 
-  // Each outcome is the disappointments, and then the bikes that went out.
-  var outcomes = List<(Int, Int)>()
+  // The best has the fewest disappointments, then the fewest bikes out, and then the most bikes at
+  // the earliest stations.
+  var outcomes = List<(Int, Int, Int, Int)>()
   for a, first in curves[0] {
     for b, second in curves[1] {
       for c, third in curves[2] {
-        if a + b + c <= fleet { outcomes.push((first + second + third, a + b + c)) }
+        if a + b + c <= fleet { outcomes.push((first + second + third, a + b + c, -a, -b)) }
       }
     }
   }
 
   planned = curves[0][plan.stocks[0]] + curves[1][plan.stocks[1]] + curves[2][plan.stocks[2]]
-  expect outcomes.min() == (planned, plan.stocks.sum())
+  expect outcomes.min() == (planned, plan.stocks.sum(), -plan.stocks[0], -plan.stocks[1])
   expect plan.stocks.sum() + plan.depot == fleet
 }
 
