@@ -28,7 +28,7 @@ It prints a curve like this for each station, and then the division. `--brief` p
 
 A bike that wouldn't help anywhere stays in the depot.
 
-It exits with 1 for a mistake in the figures, 2 for a wrong option or an unreadable file, 3 if output was lost, and 102 if memory ran out.
+It exits with 1 for a mistake in the figures, 2 for a wrong option or an unreadable file, 3 if the plan couldn't be written, 102 if memory ran out, and 141 if its reader stopped early, as `head` does.
 
 ## The two files
 

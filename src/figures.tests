@@ -182,3 +182,26 @@ test "a zero-width space doesn't hide the column that checks the chances" {
     message: "rental, return and nothing must add up to exactly 1",
   }
 }
+
+// The next three pin down answers to open questions in NOTES.md.
+test "a period that's lost for every station isn't noticed" {
+  city = read_city("Sol,2", "Sol,7:00,1,0,\nSol,7:01,1,0,\nSol,7:03,1,0,")
+  expect city.stations[0].periods.size == 3
+}
+
+test "two lone quotes make one cell of the lines between them, even in a column that's ignored" {
+  listed = read_stations("station,working_docks\nSol,2")
+  text = "station,time,rental,return,nota\nSol,7:00,1,0,\"\nSol,7:01,1,0,\"\n"
+  expect read_chances(text, listed).stations[0].periods.size == 1
+}
+
+test "a time after midnight comes before one in the evening" {
+  city = read_city("Sol,2", "Sol,23:59,0,1,\nSol,0:00,1,0,")
+  expect city.stations[0].periods.map(period => period.rentals) == [1, 0]
+}
+
+test "times count to the millisecond" {
+  expect refusal("Sol,2", "Sol,7:00:00.001,0,0,\nSol,7:00:00.002,0,0,") is none
+  expect refusal("Sol,2", "Sol,7:00:00.0001,0,0,\nSol,7:00:00.0002,0,0,")
+    == `line 3: "Sol" already has a row for 07:00:00`
+}
