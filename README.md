@@ -49,7 +49,7 @@ The arithmetic is exact, so the time grows with the decimal places and with the 
 
 ## What's proved
 
-**Reading** (src/figures.stet and src/timetable.stet). These proofs start from a file's rows and the values in their cells. Finding those in its text is only tested.
+**Reading** (src/sheet.stet, src/figures.stet and src/timetable.stet). These proofs start from a file's rows and the values in their cells. Finding those in its text is only tested.
 
 - A column's value comes from the cell under its name, and is missing just if that cell is blank or there's no such column.
 - Each row of the stations file makes one station, in order, with its name and docks. No two stations have names that match.
