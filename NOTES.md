@@ -1,13 +1,8 @@
 # Notes
 
 ## Open questions
-- **Must every bike go out if there's a dock for it?** Taken as no. A bike stays in the depot unless it lowers the expected disappointments, since a station that's too full turns returning riders away.
-- **Is finding no dock as bad as finding no bike?** Taken as yes. Each counts as one disappointment.
-- **Does a disappointed rider try the next station?** Taken as no. The figures don't say which stations are near each other, so each is followed alone, and a rider who's turned away leaves its stock as it was.
 - **Is there a largest station?** The spec gives none, so none is set. A dock count that's mistyped in the millions is worked out like any other, and may use up the memory: 22,222,222 docks take about 8 GB. With a limit, it would be refused by its line.
-- **Should a period that's lost for every station be refused?** Taken as no. Times needn't be evenly spaced, so nothing shows that it's gone. In a city of one station, that's true of any lost row. If periods were always of one length, a gap could be refused.
 - **May a cell run over several lines?** Taken as yes, since spreadsheets save notes that way. So in a file that's edited by hand, two lone quotes, such as ditto marks in a column of notes, make one cell of the rows between them. That's refused if it leaves one station without a time that another has, but not if every station loses the same times. Refusing line breaks in cells would prevent it.
-- **Can the periods run past midnight?** Taken as no, since the spec speaks of a morning. 00:00 comes before 23:59, with no warning. The alternative is an option that says when the first period starts.
 - **Should a chance with more than 18 decimal places be rounded?** Taken as no, so it's refused. A program that writes 1/300 as 0.0033333333333333335 has to round it first, and so that the three chances still add up to exactly 1 if it gives `nothing`.
 
 ## Rules that must always hold
@@ -19,6 +14,9 @@
 6. Figures that are impossible, missing or given twice are refused, and never turned into a plan.
 
 ## Other rules
+- A bike that helps nowhere stays in the depot, even if there's a dock for it.
+- Finding no bike and finding no dock each count as one disappointment.
+- Each station is followed alone. A rider who's turned away doesn't try another, and leaves its stock as it was.
 - When a bike would save exactly as much at two stations, it goes to the one that's listed first.
 - Any saving sends a bike out, even one that's too small to show in four decimal places.
 - Each printed figure is rounded by itself, with a half going up, so a total's last digits may differ from the sum of its printed parts.
@@ -30,7 +28,9 @@
 - Any other row needs exactly one cell for each column of the header, counting those that are ignored.
 - The separator is whichever of comma, semicolon, tab and bar finds the needed columns in the header.
 - Every station needs a row for every time in the chances file. A missing row is refused, and isn't taken for a quiet period.
-- Times only put the periods in order, within one day. They needn't be evenly spaced. They count to the millisecond, and finer digits are dropped.
+- Times only put the periods in order. They needn't be evenly spaced, so a period that every station lacks isn't refused.
+- Periods don't run past midnight, and 00:00 is the earliest time.
+- Times count to the millisecond, and finer digits are dropped.
 - A station with no working docks is allowed, and all its riders are disappointed. A file with no stations or no periods is refused.
 - A blank `nothing` counts as not given.
 - If an option is given twice, the last one counts.

@@ -45,6 +45,11 @@ The second has a row for each station and each period, in any order:
 
 `time` is when the period starts, with seconds if you need them. A period has at most one rider, so keep it short. Chances are from 0 to 1, with up to 18 decimal places. `nothing` is optional, and where it's given the three must add up to exactly 1.
 
+Check two things yourself, since neither gets a warning:
+
+- **A period that every station lacks isn't refused,** because times needn't be evenly spaced. The plan just leaves it out. With only one station, that goes for any row that you leave out.
+- **Periods don't run past midnight.** 00:00 is the earliest time, so it's taken to come before 23:59.
+
 The arithmetic is exact, so the time grows with the decimal places and with the square of the periods. On four cores, 600 stations of 30 docks with chances to four places take about 1 second for 360 periods, and 8 seconds for 1,440.
 
 ## What's proved

@@ -183,7 +183,6 @@ test "a zero-width space doesn't hide the column that checks the chances" {
   }
 }
 
-// The next three pin down answers to open questions in NOTES.md.
 test "a period that's lost for every station isn't noticed" {
   city = read_city("Sol,2", "Sol,7:00,1,0,\nSol,7:01,1,0,\nSol,7:03,1,0,")
   expect city.stations[0].periods.size == 3
