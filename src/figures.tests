@@ -188,12 +188,6 @@ test "a period that's lost for every station isn't noticed" {
   expect city.stations[0].periods.size == 3
 }
 
-test "two lone quotes make one cell of the lines between them, even in a column that's ignored" {
-  listed = read_stations("station,working_docks\nSol,2")
-  text = "station,time,rental,return,nota\nSol,7:00,1,0,\"\nSol,7:01,1,0,\"\n"
-  expect read_chances(text, listed).stations[0].periods.size == 1
-}
-
 test "a time after midnight comes before one in the evening" {
   city = read_city("Sol,2", "Sol,23:59,0,1,\nSol,0:00,1,0,")
   expect city.stations[0].periods.map(period => period.rentals) == [1, 0]

@@ -99,3 +99,36 @@ test "a reader that goes away ends the tool with 141" with scenarios {
     expect process.wait_for_exit(1m) == 141
   })
 }
+
+// Runs the tool on these files in place of the usual two.
+fn run_on(stations: Str, chances: Str, options: Str = "--fleet 3 --brief") -> CommandResult {
+  write_file("s.csv", stations)
+  write_file("c.csv", chances)
+  run_command("{options} s.csv c.csv")
+}
+
+const only_sol = "station,working_docks\nSol,3\n"
+const line_break = "a cell has a line break in it, or a quote that isn't closed on its line"
+
+test "ditto marks don't swallow the row between them" with scenarios {
+  chances = """
+    station,time,rental,return,note
+    Sol,08:00,0.5,0,rain
+    Sol,08:01,0.9,0,"
+    Sol,08:02,0.9,0,"
+    Sol,08:03,0,0.5,
+    """
+  with_tool(() => {
+    expect run_on(only_sol, chances) == refused(1, "c.csv: line 3: {line_break}")
+    expect run_on(only_sol, chances.replace("\"", "")).stdout
+      .contains("Sol               3      3   0.0000   0.0025  0.0025\n")
+  })
+}
+
+test "a spreadsheet's note of two lines is refused on the first of them" with scenarios {
+  stations = "station;working_docks;nota\r\nSol;3;\r\n\r\nÓpera;4;\"obras\r\nhasta mayo\"\r\n"
+  chances = "station;time;rental;return\r\nSol;08:00;0,5;0\r\nÓpera;08:00;0,5;0\r\n"
+  with_tool(() => {
+    expect run_on(stations, chances) == refused(1, "s.csv: line 4: {line_break}")
+  })
+}
