@@ -79,7 +79,13 @@ fn column_key(name: Str) -> Text { unicode.name_key(without_spaces(name)) }
 // `unicode.trim` would leave the zero-width spaces, which come along with pasted text.
 fn without_spaces(cell: Str) -> Str { unicode.trim_where(cell, char => "{char}".is_blank()) }
 
+spec fn is_one_line(row: [Text]) -> Bool {
+  every cell in row { not cell.has('\n') and not cell.has('\r') }
+}
+
 fn next_filled_row(edit reader: csv.Reader) -> Bool {
+  claim if succeeds and result { is_one_line(reader.row) }
+
   while reader.next() {
     if not reader.row.all(cell => is_filler(cell)) { return true }
   }
@@ -93,7 +99,9 @@ fn is_filler(cell: Str) -> Bool { cell.split_in(any_separator).all(part => part.
 // Moves to the next row that isn't blank, or returns false if there's none.
 pub fn Sheet.next_row(edit self) -> Bool {
   claim @header == old @header
-  claim if succeeds and result { @reader.row.size == @header.size }
+  claim if succeeds and result {
+    @reader.row.size == @header.size and is_one_line(@reader.row)
+  }
 
   has_row = next_filled_row(edit @reader) catch e { fail mistake_from(e) }
   if not has_row { return false }

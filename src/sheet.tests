@@ -93,6 +93,51 @@ test "a quote that isn't closed is refused, and doesn't swallow the rows after i
   expect read_all("a;b;nota\nSol;2;\"x\nLuna;3;y") fails Mistake { line: some(2), .. }
 }
 
+table Note     | cell: Str        | is_sound: Bool {
+  empty        | ""               | true
+  plain        | "rain"           | true
+  quoted       | `"rain, heavy;"` | true
+  quoted_ditto | `""""`           | true
+  ditto        | `"`              | false
+  opening      | `"rain`          | false
+  closing      | `rain"`          | false
+  with_lf      | "\"x\ny\""       | false
+  with_cr_lf   | "\"x\r\ny\""     | false
+  with_cr      | "\"x\ry\""       | false
+}
+
+type Position = Int where 0 <= it <= 2
+
+// The first note is the name of its column, which is at `column`.
+data NotedFile { notes: [Note; 4], column: Position, blank_rows: Position, ends_in_cr_lf: Bool }
+
+test "every line is read as a row, or the first that can't be is named" (file: NotedFile) {
+  between = "{Char(each(separators))}"
+  rows: List<(Text, Text)> = [("a", "b"), ("Sol", "1"), ("Luna", "2"), ("Mar", "3")]
+  var lines = List<Text>()
+  for at, (a, b) in rows {
+    var cells: List<Text> = [a, b]
+    cells.insert(file.column, file.notes[at].cell)
+    lines.extend(List.filled(file.blank_rows, between))
+    lines.push(cells.join(between))
+  }
+
+  text = lines.join(if file.ends_in_cr_lf { "\r\n" } else { "\n" })
+  if file.notes.find_where(note => not note.is_sound) is some(at) {
+    expect read_all(text) fails mistake and mistake.line == (at + 1) * (file.blank_rows + 1)
+  } else {
+    expect read_all(text) == rows[1..]
+  }
+}
+
+test "a line break is refused even in a row that's otherwise blank" {
+  blank = each("\"\n\"", ";\"\r\n\"", "\";\n\";", "\"\r\"")
+  at = each(0..3)
+  var lines: List<Text> = ["a;b", "Sol;2"]
+  lines.insert(at, blank)
+  expect read_all(lines.join("\n")) fails mistake and mistake.line == at + 1
+}
+
 // These are all the characters that a blank row can be made of, apart from separators.
 const spaces: List<Char> = List
   .filled_by(0x10000, code => code)
@@ -135,8 +180,6 @@ table Flaw          | cell: Str {
   after_a_semicolon | "x;\"y\"z"
   lone_cr           | "x\ry"
 }
-
-type Position = Int where 0 <= it <= 2
 
 data FlawedHeader { flaw: Flaw, at: Position, blank_rows: Position, is_quoted: Bool }
 
