@@ -2,7 +2,6 @@
 
 ## Open questions
 - **Is there a largest station?** The spec gives none, so none is set. A dock count that's mistyped in the millions is worked out like any other, and may use up the memory: 22,222,222 docks take about 8 GB. With a limit, it would be refused by its line.
-- **May a cell run over several lines?** Taken as yes, since spreadsheets save notes that way. So in a file that's edited by hand, two lone quotes, such as ditto marks in a column of notes, make one cell of the rows between them. That's refused if it leaves one station without a time that another has, but not if every station loses the same times. Refusing line breaks in cells would prevent it.
 - **Should a chance with more than 18 decimal places be rounded?** Taken as no, so it's refused. A program that writes 1/300 as 0.0033333333333333335 has to round it first, and so that the three chances still add up to exactly 1 if it gives `nothing`.
 
 ## Rules that must always hold
@@ -12,6 +11,7 @@
 4. No other division of the fleet disappoints fewer riders, and no bike leaves the depot for nothing.
 5. A curve gives exactly the expected riders who find no bike and no free dock, for every starting stock.
 6. Figures that are impossible, missing or given twice are refused, and never turned into a plan.
+7. Every line of figures in the two files is either used in the plan, or the run is refused.
 
 ## Other rules
 - A bike that helps nowhere stays in the depot, even if there's a dock for it.
@@ -24,6 +24,7 @@
 - Names of stations and columns match whatever their case and the spaces around them. Accents count.
 - Spaces around any cell are dropped. Wherever spaces don't count, nor do zero-width ones.
 - Columns may come in any order. One that's read is refused if the header has it twice. Other columns are ignored, even if their names repeat.
+- A row is one line. A cell with a line break in it is refused by the line on which it begins, even in the header, in a column that's ignored or in a row that's otherwise blank. A line break is an LF or a CR. Other characters, such as U+2028, don't end a line.
 - Blank rows are ignored, above the header too. A row is blank if it has only spaces and separators.
 - Any other row needs exactly one cell for each column of the header, counting those that are ignored.
 - The separator is whichever of comma, semicolon, tab and bar finds the needed columns in the header.

@@ -34,6 +34,8 @@ It exits with 1 for a mistake in the figures, 2 for a wrong option or an unreada
 
 Both are CSV in UTF-8, with a header. Semicolons and decimal commas, as a Spanish spreadsheet saves them, work too.
 
+A row is one line. A cell with a line break in it is refused, even in a column that isn't read, so **a spreadsheet with notes of several lines is refused** until each is put on one line. So is a lone `"` that's typed as a ditto mark. Quoted cells on one line are fine.
+
     station,working_docks
     Ópera,4
 
@@ -56,6 +58,7 @@ The arithmetic is exact, so the time grows with the decimal places and with the 
 
 **Reading** (src/sheet.stet, src/figures.stet and src/timetable.stet). These proofs start from a file's rows and the values in their cells. Finding those in its text is only tested.
 
+- No row of figures that's accepted has a line break in any of its cells.
 - A column's value comes from the cell under its name, and is missing just if that cell is blank or there's no such column.
 - Each row of the stations file makes one station, in order, with its name and docks. No two stations have names that match.
 - Each row of chances goes to the station that it names. Whatever the order of the rows, a station gets one period for each time, from the earliest, with exactly its own row's chances.
@@ -80,7 +83,7 @@ The arithmetic is exact, so the time grows with the decimal places and with the 
 
 ## What's only tested
 
-- Finding a file's separator, header, rows and cells, and ignoring blank rows and other columns.
+- Finding a file's separator, header, rows and cells, and ignoring blank rows and other columns. In generated files with quotes and line breaks in their notes, every line is read, or the first that can't be is named. Line breaks in the header and in blank rows are tried too.
 - Reading a cell as a chance or a time. Generated rows are written with each separator and read back.
 - Dropping the spaces around a cell, and which names match: case and outer spaces don't count, and accents do.
 - That a valid header or row is accepted, and that a chance outside 0 to 1 gets a message. Generated cities are read from shuffled rows, and again with a row lost or repeated.

@@ -32,7 +32,7 @@ pub fn Sheet.new(text: Str, columns: [Str], optional: [Str] = []) -> Sheet {
       and every column in optional { result.times_named(column) <= 1 }
   }
 
-  sheet = read_header(text, separator_for(text, columns)) catch e { fail mistake_from(e) }
+  sheet = read_header(text, separator_for(text, columns))
   if columns.first_where(column => not sheet.header.has(column)) is some(missing) {
     fail Mistake { message: "the header has no column \"{missing}\"" }
   }
@@ -60,12 +60,22 @@ fn separator_for(text: Str, columns: [Str]) -> csv.Separator {
 // A header that can't be read still has to find its own separator, or the wrong mistake would be
 // reported. So then its names are taken from the lines up to the mistake, without their quotes.
 fn names_found_by(separator: csv.Separator, text: Str) -> (List<Text>, Bool) {
-  sheet = read_header(text, separator) catch e {
+  row = first_filled_row(text, separator) catch e {
     unquoted = text.lines().first_items(e.line).map(line => line.replace("\"", ""))
     return (unquoted.flat_map(line => line.split(separator).map(column_key)), false)
   }
 
-  (sheet.header, true)
+  (row.map(column_key), true)
+}
+
+// This lets a cell run over several lines, since the names after it help to find the separator too.
+fn first_filled_row(text: Str, separator: csv.Separator) -> List<Text> {
+  var reader = csv.reader(text, separator)
+  while reader.next() {
+    if not is_blank_row(reader.row) { return reader.row }
+  }
+
+  []
 }
 
 fn read_header(text: Str, separator: csv.Separator) -> Sheet {
@@ -86,15 +96,41 @@ spec fn is_one_line(row: [Text]) -> Bool {
 fn next_filled_row(edit reader: csv.Reader) -> Bool {
   claim if succeeds and result { is_one_line(reader.row) }
 
-  while reader.next() {
-    if not reader.row.all(cell => is_filler(cell)) { return true }
+  while next_line(edit reader) {
+    if not is_blank_row(reader.row) { return true }
   }
 
   false
 }
 
+// CSV lets a quoted cell run over several lines, but then two lone quotes, such as ditto marks,
+// would swallow the rows between them. The first such cell begins on its row's own line.
+fn next_line(edit reader: csv.Reader) -> Bool {
+  claim if succeeds and result { is_one_line(reader.row) }
+
+  has_row = reader.next() catch e {
+    // The row can only have reached a later line through such a cell, so that's the first mistake.
+    fail if e.line > reader.line { line_break_at(reader.line) } else { mistake_from(e) }
+  }
+
+  if has_row and reader.row.any(cell => cell.has('\n') or cell.has('\r')) {
+    fail line_break_at(reader.line)
+  }
+
+  has_row
+}
+
+fn line_break_at(line: Int) -> Mistake {
+  Mistake {
+    line,
+    message: "a cell has a line break in it, or a quote that isn't closed on its line",
+  }
+}
+
 // A blank row may have been written with another separator than the file's.
-fn is_filler(cell: Str) -> Bool { cell.split_in(any_separator).all(part => part.is_blank()) }
+fn is_blank_row(row: [Text]) -> Bool {
+  row.all(cell => cell.split_in(any_separator).all(part => part.is_blank()))
+}
 
 // Moves to the next row that isn't blank, or returns false if there's none.
 pub fn Sheet.next_row(edit self) -> Bool {
@@ -103,7 +139,7 @@ pub fn Sheet.next_row(edit self) -> Bool {
     @reader.row.size == @header.size and is_one_line(@reader.row)
   }
 
-  has_row = next_filled_row(edit @reader) catch e { fail mistake_from(e) }
+  has_row = next_filled_row(edit @reader)
   if not has_row { return false }
 
   // With a cell too few or too many, the others may be under the wrong names.

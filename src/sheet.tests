@@ -142,7 +142,7 @@ test "a line break is refused even in a row that's otherwise blank" {
 const spaces: List<Char> = List
   .filled_by(0x10000, code => code)
   .filter_map(code => Char.of(u32(code)))
-  .filter(char => "{char}".is_blank())
+  .filter(char => "{char}".is_blank() and char != '\n' and char != '\r')
 
 fn spaces_from(picks: [u8]) -> Text {
   picks.map(pick => "{spaces[Int(pick) % spaces.size]}").join("")
@@ -175,7 +175,6 @@ table Flaw          | cell: Str {
   unclosed          | "\"x"
   bare              | "x\"y"
   text_after        | "\"x\"y"
-  after_a_line      | "\"x\ny\"z"
   after_a_comma     | "x,\"y\"z"
   after_a_semicolon | "x;\"y\"z"
   lone_cr           | "x\ry"
@@ -197,6 +196,14 @@ test "a header's flaw is reported as if the separator were known" (header: Flawe
     and mistake.describe() == "line {error.line}: {error.kind.message()}"
 }
 
+test "a header's line break is reported first, with any separator and in any column" {
+  between = "{Char(each(separators))}"
+  var names: List<Text> = ["nota", "a", "b"]
+  names.insert(each(0..=3), each("\"x\ny\"", "\"x\ny\"z", "\"x\ny\"{between}\"z"))
+  text = "\"\"{between}\"\"\n{names.join(between)}"
+  expect Sheet(text, ["a", "b"]) fails mistake and mistake == line_break_at(2)
+}
+
 type Visible = u8 where '!' <= it <= '~'
 type Millisecond = Int where 0 <= it < 24 * 60 * 60 * 1000
 type Units = Int where 0 <= it <= 1_000_000_000_000_000_000
@@ -212,7 +219,7 @@ fn Written.cells(self, decimal_mark: Str) -> List<Text> {
   [@name(), "{@docks}", "{TimeOfDay.from_ms_since_midnight(@time)}", chance]
 }
 
-test "every row that's written is read back, to its last digit" (rows: [Written]) {
+test "every row of one line that's written is read back, to its last digit" (rows: [Written]) {
   decimal_mark = each(".", ",")
   var writer = csv.Writer.for_programs(each(separators))
   writer.write_row(["name", "docks", "time", "chance"])
@@ -220,7 +227,12 @@ test "every row that's written is read back, to its last digit" (rows: [Written]
 
   text = writer.take_text()
   var sheet = Sheet(text, ["name", "docks", "time", "chance"])
-  for row in rows {
+  for at, row in rows {
+    if row.middle.has('\n') or row.middle.has('\r') {
+      expect sheet.next_row() fails mistake and mistake == line_break_at(at + 2)
+      return
+    }
+
     has_row = sheet.next_row()
     expect has_row
     expect sheet.text("name") == row.name()
