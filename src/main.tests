@@ -132,3 +132,14 @@ test "a spreadsheet's note of two lines is refused on the first of them" with sc
     expect run_on(stations, chances) == refused(1, "s.csv: line 4: {line_break}")
   })
 }
+
+test "a station may have 1000 docks, and a larger count is refused by its line" with scenarios {
+  docks = each("1001", "22222222", "100000000000", "99999999999999999999")
+  chances = "station,time,rental,return\nSol,08:00,0.5,0\nAtocha,08:00,0.2,0.1\n"
+  wanted = "a whole number from 0 to 1000"
+  with_tool(() => {
+    expect run_on("{only_sol}Atocha,1000\n", chances).exit_code == 0
+    expect run_on("{only_sol}Atocha,{docks}\n", chances)
+      == refused(1, "s.csv: line 3: working_docks is \"{docks}\", but must be {wanted}")
+  })
+}
