@@ -66,6 +66,9 @@ pub spec fn Curve.is_exact(self, periods: [Period], docks: Int) -> Bool {
 pub fn Curve.of(station: Station) -> Curve {
   claim result.is_exact(station.periods, station.docks)
 
+  // No station, wherever it came from, can ask for a longer curve than this.
+  claim result.points.size <= 1001
+
   var curve = Curve {
     points: List.filled(station.docks + 1, Point.zero()),
     mornings: Integer.from_int(1),

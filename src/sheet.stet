@@ -182,6 +182,12 @@ fn Sheet.misfit(self, column: Str, wanted: Str) -> Mistake {
 }
 
 pub fn Sheet.docks(self, column: Str) -> Docks {
+  claim if @cell(column) is some(cell) and parsed_int(cell) is some(count) and 0 <= count <= 1000 {
+    succeeds and result == count
+  } else {
+    fails
+  }
+
   if @text(column).to_int() is some(number) and Docks.of(number) is some(docks) { return docks }
   fail @misfit(column, "a whole number, at least 0 and not too large")
 }
