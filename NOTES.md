@@ -1,7 +1,6 @@
 # Notes
 
 ## Open questions
-- **Is there a largest station?** The spec gives none, so none is set. A dock count that's mistyped in the millions is worked out like any other, and may use up the memory: 22,222,222 docks take about 8 GB. With a limit, it would be refused by its line.
 - **Should a chance with more than 18 decimal places be rounded?** Taken as no, so it's refused. A program that writes 1/300 as 0.0033333333333333335 has to round it first, and so that the three chances still add up to exactly 1 if it gives `nothing`.
 
 ## Rules that must always hold

@@ -133,6 +133,28 @@ test "a spreadsheet's note of two lines is refused on the first of them" with sc
   })
 }
 
+test "quoted cells on one line are read, for the largest station too" with scenarios {
+  chances = [
+    "station,time,rental,return,note",
+    `Sol,08:00,0.5,0,"rain, heavy"`,
+    `Sol,08:01,0.9,0,""""`,
+    "Atocha,08:00,0.2,0.1,",
+    "Atocha,08:01,0.3,0.1,",
+  ].join("\n")
+  division = """
+    Recommended division
+    Station       Docks  Bikes  No bike  No dock   Total
+    Sol               3      2   0.0000   0.0000  0.0000
+    Atocha         1000      1   0.0600   0.0000  0.0600
+    All stations   1003      3   0.0600   0.0000  0.0600
+
+    Fleet of 3: 3 at stations, 0 in the depot
+    """
+  with_tool(() => {
+    expect run_on("{only_sol}Atocha,1000\n", chances) == CommandResult { stdout: "{division}\n" }
+  })
+}
+
 test "a station may have 1000 docks, and a larger count is refused by its line" with scenarios {
   docks = each("1001", "22222222", "100000000000", "99999999999999999999")
   chances = "station,time,rental,return\nSol,08:00,0.5,0\nAtocha,08:00,0.2,0.1\n"

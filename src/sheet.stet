@@ -3,7 +3,7 @@ import csv
 import time { TimeOfDay }
 import unicode
 import ./chances { Chance, Fraction }
-import ./station { Docks }
+import ./station { Docks, max_docks }
 
 // Something that the planner has to correct. It has no line if it's about the file as a whole.
 pub data Mistake { line: Int? = none, message: Text }
@@ -189,7 +189,7 @@ pub fn Sheet.docks(self, column: Str) -> Docks {
   }
 
   if @text(column).to_int() is some(number) and Docks.of(number) is some(docks) { return docks }
-  fail @misfit(column, "a whole number, at least 0 and not too large")
+  fail @misfit(column, "a whole number from 0 to {max_docks}")
 }
 
 // Either a point or a comma may come before the decimals.

@@ -40,9 +40,11 @@ test "a chance is from 0 to 1, and is never rounded" {
   expect chance_in(each("-0.1", "1.01", "25", "25%", "nan", "1e-19", "0,1,2")) fails Mistake { .. }
 }
 
-test "docks are a whole number from 0 up" {
-  expect docks_in("0") == 0 and docks_in("24") == 24
-  expect docks_in(each("-1", "2.5", "1.000", "many", "9223372036854775807")) fails Mistake { .. }
+test "docks are a whole number from 0 to 1000" {
+  expect docks_in("0") == 0 and docks_in("24") == 24 and docks_in("1000") == 1000
+  expect docks_in(each("-1", "2.5", "1.000", "1001", "many", "9223372036854775807")) fails Mistake {
+    ..,
+  }
 }
 
 test "a time may leave out its seconds and its leading zero" {

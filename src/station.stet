@@ -1,7 +1,9 @@
 // A station, its morning, and what one rider does to its stock of bikes.
 
-// A curve has a point for each stock from 0 to the docks, and those have to fit in a list.
-pub type Docks = Int where 0 <= it < 1 << 48
+// A curve has a point for each stock, so a mistyped count could otherwise fill the memory.
+pub const max_docks = 1000
+
+pub type Docks = Int where 0 <= it <= max_docks
 
 // The chances in one short period, as whole numbers. They say in how many of the period's equally
 // likely outcomes there's one rental, one return, or nothing. So 3, 1 and 6 mean 30%, 10% and 60%.
