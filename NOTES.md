@@ -1,7 +1,7 @@
 # Notes
 
 ## Open questions
-- **Should a chance with more than 18 decimal places be rounded?** Taken as no, so it's refused. A program that writes 1/300 as 0.0033333333333333335 has to round it first, and so that the three chances still add up to exactly 1 if it gives `nothing`.
+There are none.
 
 ## Rules that must always hold
 1. A station never holds fewer than zero bikes or more than its working docks.
@@ -32,6 +32,10 @@
 - Periods don't run past midnight, and 00:00 is the earliest time.
 - Times count to the millisecond, and finer digits are dropped.
 - A station with no working docks is allowed, and all its riders are disappointed. A file with no stations or no periods is refused.
+- A chance may have any number of decimal places, and any exponent. Digits past the 18th place are dropped without rounding, and all else is worked out exactly from what's left, sums included.
+- A chance that's below 0 or above 1 as written is refused, however slightly. Zero with a minus sign is 0.
+- Rental and return together may not be more than 1, whatever `nothing` is.
+- Where `nothing` is given, the three chances have to add up to between 0.999 and 1.001, with both ends allowed. It never changes the plan.
 - A blank `nothing` counts as not given.
 - If an option is given twice, the last one counts.
 - Only the first mistake is reported, and no plan is printed.
