@@ -47,7 +47,9 @@ The second has a row for each station and each period, in any order:
     Ópera,08:00,0.30,0.20,0.50
     Ópera,08:01,0.40,0.30,0.30
 
-`time` is when the period starts, with seconds if you need them. A period has at most one rider, so keep it short. Chances are from 0 to 1, with up to 18 decimal places. `nothing` is optional, and where it's given the three must add up to exactly 1.
+`time` is when the period starts, with seconds if you need them. A period has at most one rider, so keep it short.
+
+Chances are from 0 to 1, with any number of decimal places, and may have an exponent, as in 3.3333333333333335e-05. Digits past the 18th place are dropped without rounding. One that's outside 0 to 1 as it's written is refused, however slightly. `nothing` is optional, and where it's given the three must add up to exactly 1.
 
 Check two things yourself, since neither gets a warning:
 
@@ -87,7 +89,7 @@ The arithmetic is exact, so the time grows with the decimal places and with the 
 ## What's only tested
 
 - Finding a file's separator, header, rows and cells, and ignoring blank rows and other columns. In generated files with quotes and line breaks in their notes, every line is read, or the first that can't be is named. Line breaks in the header and in blank rows are tried too.
-- Reading a cell as a chance or a time. Generated rows are written with each separator and read back.
+- Reading a cell as a chance or a time. Generated rows are written with each separator and read back. Long chances are compared with exact division, and every text of up to five characters from `019.+-eE` and a space with the library's reading of it.
 - Dropping the spaces around a cell, and which names match: case and outer spaces don't count, and accents do.
 - That a valid header or row is accepted, and that a chance outside 0 to 1 gets a message. Generated cities are read from shuffled rows, and again with a row lost or repeated.
 - Reading the options and the files, the words of each refusal, and which exit code each failure gets.

@@ -1,4 +1,5 @@
 // The planner's decimal chances, and how they become a period's whole numbers.
+import decimal
 import ./station { Period }
 
 pub type Fraction = Decimal(18)
@@ -8,6 +9,25 @@ pub type Chance = Fraction where 0 <= it <= 1, "must be a chance from 0 to 1"
 const certain = 1_000_000_000_000_000_000
 
 claim Fraction.units(certain) == 1
+
+// Reads a number such as 0.25 or 3.3e-05, and drops its digits past the 18th place. Returns none if
+// it's outside 0 to 1 as it's written, even by less than what's dropped.
+pub fn read_chance(text: Str) -> Chance? {
+  written = try decimal.split(text)
+  (digits, last_power) = written.significant()
+  if digits.is_empty() { return 0 }
+  if written.is_negative { return none }
+  if digits == "1" and last_power == 0 { return 1 }
+
+  // This is negative if zeros come between the point and the first of the digits.
+  before_point = digits.size + last_power
+  if before_point > 0 { return none }
+
+  kept = before_point + Fraction.places
+  if kept <= 0 { return 0 }
+  units = digits.first_bytes(kept).pad_end(kept, '0').to_int() else panic("18 digits fit in an Int")
+  Fraction.units(units)
+}
 
 // What's left over is the chance of nothing.
 pub data Chances { of_rental: Chance, of_return: Chance } where of_rental + of_return <= 1

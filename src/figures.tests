@@ -37,6 +37,11 @@ test "impossible chances are refused" {
     == "line 2: rental, return and nothing must add up to exactly 1"
 }
 
+test "rental and return are added up once their last digits have been dropped" {
+  city = read_city("Sol,2", "Sol,7:00,0.5000000000000000009,0.5000000000000000009,")
+  expect city.stations[0].periods == [Period { rentals: 1, returns: 1, quiet: 0 }]
+}
+
 test "missing figures are refused" {
   expect refusal("", "") == "there are no stations"
   expect refusal("Sol,2", "") == "there are no periods"

@@ -58,9 +58,8 @@ test "a mistake in the figures names its file, and prints no plan" with scenario
     write_file("bad.csv", "station,time,rental,return\nSol,07:00,25,0\n")
     expect run_command("--fleet 1 bad.csv c.csv")
       == refused(1, `bad.csv: the header has no column "working_docks"`)
-    wanted = "a chance from 0 to 1, with at most 18 decimal places"
     expect run_command("--fleet 1 s.csv bad.csv")
-      == refused(1, "bad.csv: line 2: rental is \"25\", but must be {wanted}")
+      == refused(1, `bad.csv: line 2: rental is "25", but must be a chance from 0 to 1`)
   })
 }
 
@@ -163,5 +162,14 @@ test "a station may have 1000 docks, and a larger count is refused by its line" 
     expect run_on("{only_sol}Atocha,1000\n", chances).exit_code == 0
     expect run_on("{only_sol}Atocha,{docks}\n", chances)
       == refused(1, "s.csv: line 3: working_docks is \"{docks}\", but must be {wanted}")
+  })
+}
+
+test "a chance that's only just above 1 is refused by its line" with scenarios {
+  above = "1.0000000000000000001"
+  chances = "station,time,rental,return\nSol,08:00,0.0016199668920699089,0\nSol,08:01,{above},0\n"
+  with_tool(() => {
+    expect run_on(only_sol, chances)
+      == refused(1, "c.csv: line 3: rental is \"{above}\", but must be a chance from 0 to 1")
   })
 }

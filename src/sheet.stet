@@ -2,7 +2,7 @@
 import csv
 import time { TimeOfDay }
 import unicode
-import ./chances { Chance, Fraction }
+import ./chances { Chance, read_chance }
 import ./station { Docks, max_docks }
 
 // Something that the planner has to correct. It has no line if it's about the file as a whole.
@@ -194,9 +194,7 @@ pub fn Sheet.docks(self, column: Str) -> Docks {
 
 // Either a point or a comma may come before the decimals.
 pub fn Sheet.chance(self, column: Str) -> Chance {
-  number = Fraction.read(@text(column).replace(",", "."))
-  if number is some(fraction) and Chance.of(fraction) is some(chance) { return chance }
-  fail @misfit(column, "a chance from 0 to 1, with at most 18 decimal places")
+  read_chance(@text(column).replace(",", ".")) else fail @misfit(column, "a chance from 0 to 1")
 }
 
 // Spreadsheets drop an hour's leading zero, so it's optional.

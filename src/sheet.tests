@@ -35,9 +35,9 @@ test "a decimal comma between commas isn't taken for a chance of 0" {
   expect first_row("a,b\nSol,0,25\n") fails Mistake { line: some(2), .. }
 }
 
-test "a chance is from 0 to 1, and is never rounded" {
+test "a chance is from 0 to 1" {
   expect chance_in("0") == 0 and chance_in("1") == 1
-  expect chance_in(each("-0.1", "1.01", "25", "25%", "nan", "1e-19", "0,1,2")) fails Mistake { .. }
+  expect chance_in(each("-0.1", "1.01", "25", "25%", "nan", "-1e-19", "0,1,2")) fails Mistake { .. }
 }
 
 test "docks are a whole number from 0 to 1000" {
@@ -247,7 +247,7 @@ test "every row of one line that's written is read back, to its last digit" (row
   expect not has_more
 }
 
-test "a chance's nineteenth decimal place is refused, and not dropped" {
-  expect chance_in("0.1234567890123456789") fails Mistake { .. }
+test "a chance's nineteenth decimal place is dropped, and not rounded" {
+  expect chance_in("0{each(".", ",")}1234567890123456789") == 0.123456789012345678
   expect chance_in("0.1234567890123456780") == 0.123456789012345678
 }
