@@ -49,7 +49,9 @@ The second has a row for each station and each period, in any order:
 
 `time` is when the period starts, with seconds if you need them. A period has at most one rider, so keep it short.
 
-Chances are from 0 to 1, with any number of decimal places, and may have an exponent, as in 3.3333333333333335e-05. Digits past the 18th place are dropped without rounding. One that's outside 0 to 1 as it's written is refused, however slightly. `nothing` is optional, and where it's given the three must add up to exactly 1.
+Chances are from 0 to 1, with any number of decimal places, and may have an exponent, as in 3.3333333333333335e-05. Digits past the 18th place are dropped without rounding. One that's outside 0 to 1 as it's written is refused, however slightly.
+
+Rental and return together may not be more than 1. `nothing` is optional, and is only a check: where it's given, the three must add up to between 0.999 and 1.001, with both ends allowed.
 
 Check two things yourself, since neither gets a warning:
 
@@ -67,8 +69,8 @@ The arithmetic is exact, so the time grows with the decimal places and with the 
 - A count of docks is accepted just if it's a whole number from 0 to 1000.
 - Each row of the stations file makes one station, in order, with its name and docks. No two stations have names that match.
 - Each row of chances goes to the station that it names. Whatever the order of the rows, a station gets one period for each time, from the earliest, with exactly its own row's chances.
-- Two rows for one station and time are refused. So is a station with no row for a time that another has, a `nothing` that doesn't make the chances add up to 1, and a header that lacks a column that's asked for, or has it twice.
-- A row's chances, once they're read, are accepted if they could all be true.
+- Two rows for one station and time are refused. So is a station with no row for a time that another has, a `nothing` that doesn't make the chances add up to between 0.999 and 1.001, and a header that lacks a column that's asked for, or has it twice.
+- A row's chances, once they're read, are accepted just if rental and return are together at most 1, and any `nothing` brings them to between 0.999 and 1.001. A period is made from rental and return alone.
 - Once the rows of chances have all been read, they're accepted unless there are none or one is missing.
 
 **Planning,** for any city and any fleet (see `Plan` in src/plan.stet):

@@ -112,7 +112,7 @@ fn read_row(sheet: Sheet, listed: StationList) -> Row {
   }
 
   claim if succeeds and sheet.cell("nothing") is not none {
-    sheet.chance("rental") + sheet.chance("return") + sheet.chance("nothing") == 1
+    0.999 <= sheet.chance("rental") + sheet.chance("return") + sheet.chance("nothing") <= 1.001
   }
 
   name = sheet.text("station")
@@ -122,12 +122,12 @@ fn read_row(sheet: Sheet, listed: StationList) -> Row {
 }
 
 fn chances_in_row(sheet: Sheet) -> Chances {
-  // Chances that could all be true are never refused.
+  // Chances that could all be true, give or take their rounding, are never refused.
   claim if sheet.chance("rental") returns rental and sheet.chance("return") returns bike_return {
     if sheet.cell("nothing") is none {
       succeeds == (rental + bike_return <= 1)
     } else if sheet.chance("nothing") returns nothing {
-      succeeds == (rental + bike_return + nothing == 1)
+      succeeds == (rental + bike_return <= 1 and 0.999 <= rental + bike_return + nothing <= 1.001)
     }
   }
 
@@ -138,8 +138,10 @@ fn chances_in_row(sheet: Sheet) -> Chances {
     fail sheet.mistake("rental and return add up to more than 1, so try shorter periods")
   }
 
-  if sheet.cell("nothing") is not none and of_rider + sheet.chance("nothing") != 1 {
-    fail sheet.mistake("rental, return and nothing must add up to exactly 1")
+  // Three chances that were each rounded needn't add up to exactly 1.
+  if sheet.cell("nothing") is not none
+      and not (0.999 <= of_rider + sheet.chance("nothing") <= 1.001) {
+    fail sheet.mistake("rental, return and nothing must add up to between 0.999 and 1.001")
   }
 
   Chances { of_rental, of_return }

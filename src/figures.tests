@@ -34,7 +34,27 @@ test "impossible chances are refused" {
   expect refusal("Sol,2", "Sol,7:00,0.7,0.300000000000000001,")
     == "line 2: rental and return add up to more than 1, so try shorter periods"
   expect refusal("Sol,2", "Sol,7:00,0.1,0.2,{each("0.69", "0.71")}")
-    == "line 2: rental, return and nothing must add up to exactly 1"
+    == "line 2: rental, return and nothing must add up to between 0.999 and 1.001"
+}
+
+test "the three chances may be out by a thousandth, and no more" {
+  inside = each("0.699", "0.701", "0.7010000000000000009")
+  outside = each("0.698999999999999999", "0.6989999999999999999", "0.701000000000000001")
+  expect refusal("Sol,2", "Sol,7:00,0.1,0.2,{inside}") is none
+  expect refusal("Sol,2", "Sol,7:00,0.1,0.2,{outside}")
+    == "line 2: rental, return and nothing must add up to between 0.999 and 1.001"
+}
+
+test "that leeway doesn't let a chance, or rental and return together, pass 1" {
+  expect refusal("Sol,2", "Sol,7:00,0.5,0.5001,0")
+    == "line 2: rental and return add up to more than 1, so try shorter periods"
+  expect refusal("Sol,2", "Sol,7:00,0,0,1.0001")
+    == `line 2: nothing is "1.0001", but must be a chance from 0 to 1`
+}
+
+test "nothing is only a check, and doesn't change the city" {
+  expect read_city("Sol,2", "Sol,7:00,0.3333,0.3333,{each("0.3324", "0.3333", "0.3344")}")
+    == read_city("Sol,2", "Sol,7:00,0.3333,0.3333,")
 }
 
 test "rental and return are added up once their last digits have been dropped" {
@@ -184,7 +204,7 @@ test "a zero-width space doesn't hide the column that checks the chances" {
   text = "station,time,rental,return,nothing\u{200b}\nSol,7:00,0.5,0.25,0.9"
   expect read_chances(text, listed) fails Mistake {
     line: some(2),
-    message: "rental, return and nothing must add up to exactly 1",
+    message: "rental, return and nothing must add up to between 0.999 and 1.001",
   }
 }
 

@@ -173,3 +173,76 @@ test "a chance that's only just above 1 is refused by its line" with scenarios {
       == refused(1, "c.csv: line 3: rental is \"{above}\", but must be a chance from 0 to 1")
   })
 }
+
+test "chances as a script writes them are planned from their first 18 places" with scenarios {
+  stations = "station,working_docks\nSol,2\nRetiro,1\n"
+  chances = """
+    station,time,rental,return,nothing
+    Sol,08:00,0.0033333333333333335,0.25,0.7466666666666667
+    Sol,08:01,0.66666666666666666666666667,3.3333333333333335e-05,0.3333
+    Retiro,08:00,0.0000000000000000009,0,1
+    Retiro,08:01,5e-324,0,1
+    """
+  plan = """
+    Sol (2 working docks)
+    Bikes  No bike  No dock   Total
+        0   0.5033   0.0000  0.5033
+        1   0.0022   0.0000  0.0022  <- recommended
+        2   0.0000   0.2500  0.2500
+
+    Retiro (1 working dock)
+    Bikes  No bike  No dock   Total
+        0   0.0000   0.0000  0.0000  <- recommended
+        1   0.0000   0.0000  0.0000
+
+    Recommended division
+    Station       Docks  Bikes  No bike  No dock   Total
+    Sol               2      1   0.0022   0.0000  0.0022
+    Retiro            1      0   0.0000   0.0000  0.0000
+    All stations      3      1   0.0022   0.0000  0.0022
+
+    Fleet of 3: 1 at stations, 2 in the depot
+    """
+  with_tool(() => {
+    expect run_on(stations, chances, "--fleet 3") == CommandResult { stdout: "{plan}\n" }
+  })
+}
+
+test "rounded chances are planned as they're written" with scenarios {
+  chances = """
+    station,time,rental,return,nothing
+    Sol,08:00,0.333,0.333,0.333
+    Sol,08:01,0.667,0.167,0.167
+    Sol,08:02,0.3333,0.3333,0.3333
+    """
+  plan = """
+    Sol (3 working docks)
+    Bikes  No bike  No dock   Total
+        0   1.0371   0.0000  1.0371
+        1   0.3888   0.0185  0.4074
+        2   0.0740   0.1112  0.1852  <- recommended
+        3   0.0000   0.5370  0.5370
+
+    Recommended division
+    Station       Docks  Bikes  No bike  No dock   Total
+    Sol               3      2   0.0740   0.1112  0.1852
+    All stations      3      2   0.0740   0.1112  0.1852
+
+    Fleet of 3: 2 at stations, 1 in the depot
+    """
+  with_tool(() => {
+    expect run_on(only_sol, chances, "--fleet 3") == CommandResult { stdout: "{plan}\n" }
+  })
+}
+
+test "chances that are out by more than a thousandth are refused by their line" with scenarios {
+  chances = """
+    station,time,rental,return,nothing
+    Sol,08:00,0.333,0.333,0.333
+    Sol,08:01,0.333,0.333,0.3329
+    """
+  message = "rental, return and nothing must add up to between 0.999 and 1.001"
+  with_tool(() => {
+    expect run_on(only_sol, chances) == refused(1, "c.csv: line 3: {message}")
+  })
+}
