@@ -60,13 +60,13 @@ test "a chance is the written number, rounded down to 18 places" (number: Spelle
   }
 }
 
-test "every short text is read as the library reads it, if it has up to 18 places" {
+test "the two ways of reading agree on every short text" {
   var texts: List<Text> = [""]
   for _ in 0..5 {
     texts = texts.flat_map(text => "019.+-eE ".char_list().map(char => "{text}{char}"))
     for text in texts {
       if Fraction.read(text) is some(exact) {
-        expect read_chance(text) == Chance.of(exact)
+        expect read_long_chance(text) == Chance.of(exact)
       } else {
         // It isn't a number, or it's too large, or all its digits are dropped.
         expect read_chance(text) is none
