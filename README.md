@@ -97,7 +97,7 @@ The arithmetic is exact, so the time grows with the decimal places and with the 
 - That a valid header or row is accepted, and that a chance outside 0 to 1 gets a message. Generated cities are read from shuffled rows, and again with a row lost or repeated.
 - Reading the options and the files, the words of each refusal, and which exit code each failure gets.
 - Lining up the tables, each curve's title, and who wins a tie.
-- That `turned_away` means what the spec does. Curves are compared with playing out every possible morning at small stations. test/large_city.py, which needs Python 3, gives the built program 600 stations in shuffled rows. It checks every cell of the division, and up to two stocks on each curve, against a separate model.
+- That `turned_away` means what the spec does. Curves are compared with playing out every possible morning at small stations. test/large_city.py, which needs Python 3, gives the built program 600 stations in shuffled rows, first with chances to four places, and then with unrounded ones and a station of 1000 docks. It checks every cell of the division, and up to two stocks on each curve, against a separate model.
 
 ## What's checked at run time
 

@@ -1,12 +1,12 @@
 #!/usr/bin/env python3
-"""Plans a city of Madrid's size, and checks what's printed against the rules and a model."""
+"""Plans two cities of Madrid's size, and checks what's printed against the rules and a model."""
 import os
 import random
 import re
 import subprocess
 from collections import namedtuple
 
-STATIONS, MINUTES, FLEET = 600, 360, 5000
+STATIONS, MINUTES, FLEET, MOST_DOCKS = 600, 360, 5000, 1000
 ROUNDING = 0.00005 + 1e-9  # Half of the last place printed, and the error of the floats here.
 
 Station = namedtuple("Station", "name docks chances")
@@ -35,6 +35,12 @@ def random_station(rng, number):
     ]
     street = rng.choice(["Sol", "Ópera", "Plaza de España"])
     return Station(f"{street} {number}", rng.randrange(46), chances)
+
+
+def unrounded(rng, station):
+    """Gives it chances as a script writes them, many with an exponent or over 18 places."""
+    chances = [tuple(chance * rng.random() for chance in pair) for pair in station.chances]
+    return station._replace(chances=chances)
 
 
 def write_files(rng, city):
@@ -88,7 +94,7 @@ def check_curve(rng, station, table, division_row):
     """Checks the recommended stock and one other, and returns each stock's total."""
     title, header, *rows = map(cells, table.splitlines())
     noun = "dock" if station.docks == 1 else "docks"
-    assert title == [f"{station.name} ({station.docks} working {noun})"], title
+    assert title == [f"{station.name} ({station.docks:,} working {noun})"], title
     assert header == ["Bikes", "No bike", "No dock", "Total"], title
     assert [int(row[0]) for row in rows] == list(range(station.docks + 1)), title
     assert [row for row in rows if len(row) != 4] == [division_row[2:] + ["<- recommended"]], title
@@ -98,24 +104,33 @@ def check_curve(rng, station, table, division_row):
     return [float(row[3]) for row in rows]
 
 
+def check_city(rng, city):
+    write_files(rng, city)
+    command = [os.environ["PROGRAM"], "--fleet", str(FLEET), "stations.csv", "chances.csv"]
+    output = subprocess.check_output(command, encoding="utf-8")
+    *tables, division, summary = output.split("\n\n")
+    assert len(tables) == STATIONS
+
+    # Bikes should be scarce here, or the stations wouldn't compete for them.
+    division_rows = check_division(city, division)
+    assert sum(int(row[2]) for row in division_rows) == FLEET
+    assert summary == f"Fleet of {FLEET}: {FLEET} at stations, 0 in the depot\n", summary
+
+    gains, losses = [0], []  # The depot gains nothing from a bike.
+    for station, table, row in zip(city, tables, division_rows):
+        totals, stock = check_curve(rng, station, table, row), int(row[2])
+        if stock < station.docks:
+            gains.append(totals[stock] - totals[stock + 1])
+        if stock > 0:
+            losses.append(totals[stock - 1] - totals[stock])
+
+    assert max(gains) - min(losses) <= 4 * ROUNDING, "moving a bike would improve the division"
+
+
 rng = random.Random(2027)
 city = [random_station(rng, number) for number in range(STATIONS)]
-write_files(rng, city)
-command = [os.environ["PROGRAM"], "--fleet", str(FLEET), "stations.csv", "chances.csv"]
-*tables, division, summary = subprocess.check_output(command, encoding="utf-8").split("\n\n")
-assert len(tables) == STATIONS
+check_city(rng, city)
 
-# Bikes should be scarce here, or the stations wouldn't compete for them.
-division_rows = check_division(city, division)
-assert sum(int(row[2]) for row in division_rows) == FLEET
-assert summary == f"Fleet of {FLEET}: {FLEET} at stations, 0 in the depot\n", summary
-
-gains, losses = [0], []  # The depot gains nothing from a bike.
-for station, table, row in zip(city, tables, division_rows):
-    totals, stock = check_curve(rng, station, table, row), int(row[2])
-    if stock < station.docks:
-        gains.append(totals[stock] - totals[stock + 1])
-    if stock > 0:
-        losses.append(totals[stock - 1] - totals[stock])
-
-assert max(gains) - min(losses) <= 4 * ROUNDING, "moving a bike would improve the division"
+city = [unrounded(rng, station) for station in city]
+city[0] = city[0]._replace(docks=MOST_DOCKS)
+check_city(rng, city)
