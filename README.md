@@ -58,7 +58,7 @@ Check two things yourself, since neither gets a warning:
 - **A period that every station lacks isn't refused,** because times needn't be evenly spaced. The plan just leaves it out. With only one station, that goes for any row that you leave out.
 - **Periods don't run past midnight.** 00:00 is the earliest time, so it's taken to come before 23:59.
 
-The arithmetic is exact, so the time grows with the decimal places and with the square of the periods. On four cores, 600 stations of 30 docks with chances to four places take about 1 second for 360 periods, and 8 seconds for 1,440.
+The arithmetic is exact, so the time grows with the docks, with the decimal places that are kept, and with the square of the periods. On four cores, 600 stations of 30 docks with chances to four places take about 2 seconds for 360 periods, and 14 seconds for 1,440. With unrounded chances, as a script writes them, they take about 5 and 65 seconds.
 
 ## What's proved
 
