@@ -62,12 +62,12 @@ The arithmetic is exact, so the time grows with the docks, with the decimal plac
 
 ## What's proved
 
-**Reading** (src/sheet.stet, src/figures.stet and src/timetable.stet). These proofs start from a file's rows and the values in their cells. Finding those in its text is only tested.
+**Reading** (src/sheet.stet, src/chances.stet, src/figures.stet and src/timetable.stet). These proofs start from a file's rows and the values in their cells. Finding those in its text is only tested.
 
 - No row of figures that's accepted has a line break in any of its cells.
 - A column's value comes from the cell under its name, and is missing just if that cell is blank or there's no such column.
 - A count of docks is accepted just if it's a whole number from 0 to 1000.
-- A chance with no digits to drop, and an exponent of at most three digits, is read exactly. Dropping digits, and taking a decimal comma for a point, are only tested.
+- A number with no digits to drop, and an exponent of at most three digits, becomes exactly that chance if it's from 0 to 1. Getting the number from its cell, decimal comma included, and reading longer ones are only tested.
 - Each row of the stations file makes one station, in order, with its name and docks. No two stations have names that match.
 - Each row of chances goes to the station that it names. Whatever the order of the rows, a station gets one period for each time, from the earliest, with exactly its own row's chances.
 - Two rows for one station and time are refused. So is a station with no row for a time that another has, a `nothing` that doesn't make the chances add up to between 0.999 and 1.001, and a header that lacks a column that's asked for, or has it twice.
