@@ -10,10 +10,12 @@ There are none.
 4. No other division of the fleet disappoints fewer riders, and no bike leaves the depot for nothing.
 5. A curve gives exactly the expected riders who find no bike and no free dock, for every starting stock.
 6. Figures that are impossible, missing or given twice are refused, and never turned into a plan.
-7. Every line of figures in the two files is either used in the plan, or the run is refused.
+7. Every line of figures in the files, tonight's count included, is either used in the plan, or the run is refused.
+8. The crew can always do tonight's work as printed. It needs no more moves than allowed, leaves each station between zero and its working docks, and the morning's stations and depot add up to the fleet.
+9. No other work within the allowed moves does better, counting `--worth` for each move. With no limit and a worth of 0, it disappoints exactly as few riders as the recommended division.
 
 ## Other rules
-- A bike that helps nowhere stays in the depot, even if there's a dock for it.
+- In the recommended division, a bike that helps nowhere stays in the depot, even if there's a dock for it.
 - Finding no bike and finding no dock each count as one disappointment.
 - Each station is followed alone. A rider who's turned away doesn't try another, and leaves its stock as it was.
 - When a bike would save exactly as much at two stations, it goes to the one that's listed first.
@@ -37,5 +39,12 @@ There are none.
 - Rental and return together may not be more than 1, whatever `nothing` is.
 - Where `nothing` is given, the three chances have to add up to between 0.999 and 1.001, with both ends allowed. It never changes the plan.
 - A blank `nothing` counts as not given.
+- Tonight's count is read by the same rules as the other two files. Each station needs exactly one row, with a whole number from 0 to its working docks, and the counts may not add up to more than the fleet.
+- A bad count, an unknown station or a repeated one is refused by its line. After the last row, the first-listed station that has none is refused by its name, and only then are the counts compared with the fleet.
+- A night's moves are the larger of the bikes collected from stations and the bikes dropped at them. No station has both. The depot takes any number, and gives only what it holds.
+- A move saves what collecting its bike and dropping it save together, and one that saves exactly `--worth` isn't made.
+- Of equally good work, the one with the fewest moves wins, then the one with the fewest bikes at stations, and then the one with the most bikes at the first-listed station, at the second, and so on.
+- `--worth` is written as a chance is, so it may have a decimal comma or an exponent, and its digits past the 18th place are dropped.
+- `--moves` and `--worth` are refused without `--tonight`, even if they're 0.
 - If an option is given twice, the last one counts.
-- Only the first mistake is reported, and no plan is printed.
+- Only the first mistake is reported, and no plan is printed. A file that can't be read comes before any mistake in the figures, which are checked in the order stations, chances, count.
