@@ -1,5 +1,5 @@
-// Reads the planner's two files into a city, and refuses figures that are impossible, missing or
-// given twice.
+// Reads the planner's files into a city and tonight's count, and refuses figures that are
+// impossible, missing or given twice.
 import unicode
 import ./chances { Chances }
 import ./plan { City }
@@ -115,10 +115,18 @@ fn read_row(sheet: Sheet, listed: StationList) -> Row {
     0.999 <= sheet.chance("rental") + sheet.chance("return") + sheet.chance("nothing") <= 1.001
   }
 
+  Row {
+    station: station_in_row(sheet, listed),
+    start: sheet.time("time"),
+    chances: chances_in_row(sheet),
+  }
+}
+
+// Returns the position of the station that the row names.
+fn station_in_row(sheet: Sheet, listed: StationList) -> Size {
   name = sheet.text("station")
-  position = listed.positions.get(unicode.name_key(name))
+  listed.positions.get(unicode.name_key(name))
     else fail sheet.mistake("\"{name}\" isn't in the list of stations")
-  Row { station: position, start: sheet.time("time"), chances: chances_in_row(sheet) }
 }
 
 fn chances_in_row(sheet: Sheet) -> Chances {
@@ -145,4 +153,31 @@ fn chances_in_row(sheet: Sheet) -> Chances {
   }
 
   Chances { of_rental, of_return }
+}
+
+// Returns the bikes that stand at each station now, in the order that the stations were listed.
+pub fn read_counts(text: Str, listed: StationList, fleet: Size) -> List<Int> {
+  var sheet = Sheet(text, ["station", "bikes"]), found = Map<Size, Int>()
+  while sheet.next_row() {
+    row = read_count(sheet, listed)
+    if found.put(row.station, row.bikes) is not none {
+      fail sheet.mistake("\"{sheet.text("station")}\" already has a row")
+    }
+  }
+
+  counts = List.filled_by(listed.stations.size, at => found.get(at)
+    else fail Mistake { message: "\"{listed.stations[at].name}\" has no row" })
+  if counts.sum() > fleet {
+    fail Mistake { message: "the counts add up to {counts.sum()}, but the fleet is only {fleet}" }
+  }
+
+  counts
+}
+
+// `station` is a position in the list of stations.
+data Count { station: Size, bikes: Int }
+
+fn read_count(sheet: Sheet, listed: StationList) -> Count {
+  station = station_in_row(sheet, listed)
+  Count { station, bikes: sheet.bikes("bikes", listed.stations[station].docks) }
 }

@@ -192,6 +192,18 @@ pub fn Sheet.docks(self, column: Str) -> Docks {
   fail @misfit(column, "a whole number from 0 to {max_docks}")
 }
 
+// Reads the bikes that stand at a station with this many working docks.
+pub fn Sheet.bikes(self, column: Str, docks: Docks) -> Int {
+  claim if @cell(column) is some(cell) and parsed_int(cell) is some(count) and 0 <= count <= docks {
+    succeeds and result == count
+  } else {
+    fails
+  }
+
+  if @text(column).to_int() is some(bikes) and 0 <= bikes <= docks { return bikes }
+  fail @misfit(column, "a whole number from 0 to {docks}, the station's working docks")
+}
+
 // Either a point or a comma may come before the decimals.
 pub fn Sheet.chance(self, column: Str) -> Chance {
   read_chance(@text(column).replace(",", ".")) else fail @misfit(column, "a chance from 0 to 1")
