@@ -85,12 +85,12 @@ pub fn divide(stations: [Costs], fleet: Size) -> Division {
   Division { stocks, depot }
 }
 
-spec fn Costs.saving(self, stock: Int) -> Int {
+pub spec fn Costs.saving(self, stock: Int) -> Int {
   if stock + 1 < @by_stock.size { @at(stock) - @at(stock + 1) } else { 0 }
 }
 
 // Returns what one more bike would save, which is nothing at a station that has no dock for it.
-fn Costs.next_saving(self, stock: Int) -> Integer {
+pub fn Costs.next_saving(self, stock: Int) -> Integer {
   require 0 <= stock < @by_stock.size
   claim result.value() == @saving(stock)
 
