@@ -6,7 +6,7 @@ pub type Fraction = Decimal(18)
 pub type Chance = Fraction where 0 <= it <= 1, "must be a chance from 0 to 1"
 
 // The units in a chance of 1.
-const certain = 1_000_000_000_000_000_000
+pub const certain = 1_000_000_000_000_000_000
 
 claim Fraction.units(certain) == 1
 

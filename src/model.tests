@@ -43,3 +43,12 @@ pub fn play_all(docks: Int, start: Int, dice: [Die]) -> (Int, Int) {
 
   (no_bike, no_dock)
 }
+
+pub data SmallStation { docks: FewDocks, dice: [Die; 4] }
+
+pub fn SmallStation.played_curve(self) -> List<Int> {
+  List.filled_by(@docks + 1, start => {
+    (no_bike, no_dock) = play_all(@docks, start, @dice)
+    no_bike + no_dock
+  })
+}

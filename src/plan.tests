@@ -1,13 +1,4 @@
-import ./model { Die, FewDocks }
-
-data SmallStation { docks: FewDocks, dice: [Die; 4] }
-
-fn SmallStation.played_curve(self) -> List<Int> {
-  List.filled_by(@docks + 1, start => {
-    (no_bike, no_dock) = model.play_all(@docks, start, @dice)
-    no_bike + no_dock
-  })
-}
+import ./model { SmallStation }
 
 type SmallFleet = Int where 0 <= it <= 13
 

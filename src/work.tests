@@ -1,0 +1,96 @@
+import ./model { Event, FewDocks, SmallStation }
+import ./plan { City }
+import ./station { Period, Station }
+
+// Tries every morning, and chooses one in the ticket's words. `curves` has each station's
+// disappointments, added up over `mornings`.
+fn best_by_trying(curves: [List<Int>], mornings: Int, fleet: Int, night: Night) -> List<Int> {
+  var choices: List<List<Int>> = [[]]
+  for curve in curves {
+    choices = choices.flat_map(so_far => List.filled_by(curve.size, stock => so_far + [stock]))
+  }
+
+  ranked = choices.filter_map(stocks => {
+    var riders = 0, collected = 0, dropped = 0
+    for at, stock in stocks {
+      riders += curves[at][stock]
+      collected += max(night.counts[at] - stock, 0)
+      dropped += max(stock - night.counts[at], 0)
+    }
+
+    made = max(collected, dropped)
+    if stocks.sum() > fleet or (night.most_moves is some(most) and made > most) { return none }
+    cost = i128(riders) * 1_000_000_000_000_000_000 + i128(night.worth.units) * mornings * made
+    some((cost, made, stocks.sum(), stocks.map(stock => -stock)))
+  })
+
+  (_, _, _, negated) = ranked.min() else panic("doing nothing is always allowed")
+  negated.map(stock => -stock)
+}
+
+type Few = Int where 0 <= it <= 5
+type Eighths = Int where 0 <= it <= 8
+
+// Each count is taken round its station's docks. `eighths` is the worth of a move.
+data DrawnNight { counts: [u8; 4], in_depot: Few, most_moves: Few?, eighths: Eighths }
+
+fn expect_best_work(stations: [Station], curves: [List<Int>], mornings: Int, drawn: DrawnNight) {
+  night = Night {
+    counts: List.filled_by(4, at => Int(drawn.counts[at]) % (stations[at].docks + 1)),
+    most_moves: drawn.most_moves,
+    worth: chances.Fraction.units(certain / 8 * drawn.eighths),
+  }
+
+  plan = Plan(City { stations }, night.counts.sum() + drawn.in_depot)
+  work = Work(plan, night)
+  expect work.stocks == best_by_trying(curves, mornings, plan.fleet, night)
+  expect work.stocks.sum() + work.depot == plan.fleet
+
+  unlimited = Work(plan, Night { counts: night.counts })
+  expect List.filled_by(4, at => curves[at][unlimited.stocks[at]]).sum()
+    == List.filled_by(4, at => curves[at][plan.stocks[at]]).sum()
+}
+
+test "the work matches trying every morning" (city: [SmallStation; 4], drawn: DrawnNight) {
+  stations = city.map(small => model.station_of(small.docks, small.dice))
+  expect_best_work(stations, city.map(small => small.played_curve()), 81, drawn)
+}
+
+type Coin = [Event; 2]
+
+// In each period, a coin chooses between two events. So many savings are equal to each other, to
+// nothing or to a move's worth.
+data CoinStation { docks: FewDocks, coins: [Coin; 2] }
+
+fn CoinStation.station(self) -> Station {
+  periods = @coins.map(coin => Period {
+    rentals: coin.count(side => side is :rental),
+    returns: coin.count(side => side is :bike_return),
+    quiet: coin.count(side => side is :nothing),
+  })
+
+  Station { name: "Sol", docks: @docks, periods }
+}
+
+test "ties are broken in the ticket's order" (city: [CoinStation; 4], drawn: DrawnNight) {
+  stations = city.map(small => small.station())
+  curves = stations.map(station => {
+    Curve.of(station).points.map(point => point.total().to_int() else panic("it's at most 8"))
+  })
+
+  expect_best_work(stations, curves, 4, drawn)
+}
+
+test "a saving is compared exactly with a move's worth" {
+  // The bike saves 1 - (0.5 - 10^-18) * (0.5 + 10^-18) riders, which is 0.75 + 10^-36.
+  half = 500_000_000_000_000_000
+  even = Period { rentals: half, returns: 0, quiet: half }
+  busier = Period { rentals: half + 1, returns: 0, quiet: half - 1 }
+  calmer = Period { rentals: half - 1, returns: 0, quiet: half + 1 }
+  sol = Station { name: "Sol", docks: 1, periods: [even, even] }
+  luna = Station { name: "Luna", docks: 1, periods: [busier, calmer] }
+  plan = Plan(City { stations: [sol, luna] }, 2)
+  expect Work(plan, Night { counts: [0, 0], worth: 0.749999999999999999 }).stocks == [1, 1]
+  expect Work(plan, Night { counts: [0, 0], worth: 0.75 }).stocks == [0, 1]
+  expect Work(plan, Night { counts: [0, 0], worth: 0.750000000000000001 }).stocks == [0, 0]
+}
