@@ -1,10 +1,12 @@
-// Writes a plan as tables for a terminal. This is the only place where a figure is rounded.
+// Writes a plan and a night's work as tables for a terminal. This is the only place where a figure
+// is rounded.
 import big { Integer }
 import printf
 import unicode
 import ./curve { Point, morning_count, turned_away }
 import ./plan { Plan }
 import ./station { Rider, Station }
+import ./work { Work }
 
 type Riders = Decimal(4)
 
@@ -169,6 +171,66 @@ fn division_rows(plan: Plan) -> List<List<Text>> {
   docks = plan.city.stations.sum(station => station.docks)
   rows.push(["All stations", "{docks}", "{plan.stocks.sum()}"] + point_cells(sum, mornings))
   rows
+}
+
+// Returns the crew's list of bikes to collect and drop, and what it comes to.
+pub fn tonight(work: Work) -> Text {
+  """
+    Tonight's work
+    {work_table(work)}
+    {moves_line(work)}
+    Depot: {work.plan.fleet - work.night.counts.sum()} now, {work.depot} in the morning
+    {disappointments_line(work)}
+
+    """
+}
+
+fn work_table(work: Work) -> Text {
+  rows = work_rows(work)
+  if rows.is_empty() { return "Nothing to move\n" }
+  header: List<Text> = ["Station", "Now", "Collect", "Drop", "Morning"]
+  unicode.format_table([header] + rows, [:left, :right, :right, :right, :right])
+}
+
+fn work_rows(work: Work) -> List<List<Text>> {
+  var rows = List<List<Text>>()
+  for at, station in work.plan.city.stations {
+    now = work.night.counts[at]
+    morning = work.stocks[at]
+    if now == morning { continue }
+    rows.push([
+      station.name,
+      "{now}",
+      "{max(now - morning, 0)}",
+      "{max(morning - now, 0)}",
+      "{morning}",
+    ])
+  }
+
+  rows
+}
+
+fn moves_line(work: Work) -> Text {
+  var collected = 0, dropped = 0
+  for at, now in work.night.counts {
+    collected += max(now - work.stocks[at], 0)
+    dropped += max(work.stocks[at] - now, 0)
+  }
+
+  "Moves: {max(collected, dropped)} ({collected} collected, {dropped} dropped)"
+}
+
+fn disappointments_line(work: Work) -> Text {
+  before = city_figure(work.plan, work.night.counts)
+  after = city_figure(work.plan, work.stocks)
+  "Disappointments: {before} without the work, {after} with it"
+}
+
+// Returns the disappointments to expect at all stations, if they start with these stocks.
+fn city_figure(plan: Plan, stocks: [Int]) -> Text {
+  var sum = Point.zero()
+  for at, stock in stocks { sum = sum.plus(plan.curves[at].points[stock]) }
+  per_morning(sum.total(), plan.curves[0].mornings).text()
 }
 
 // These are the cells under "No bike", "No dock" and "Total".

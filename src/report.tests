@@ -1,5 +1,6 @@
 import ./plan { City }
 import ./station { Period }
+import ./work { Night }
 
 // This is the station that's worked by hand in curve.tests.
 fn plan_for(name: Str, fleet: Size) -> Plan {
@@ -57,4 +58,46 @@ test "a long name is printed whole, over its curve and in the division" {
   plan = plan_for(name, fleet: 1)
   expect curves(plan).lines()[0] == "{name} (1 working dock)"
   expect division(plan).lines()[2].starts_with("{name}  ")
+}
+
+test "the work lists just the stations that change, and its last line covers them all" {
+  rental = Period { rentals: 1, returns: 0, quiet: 2 }
+  bike_return = Period { rentals: 0, returns: 1, quiet: 2 }
+  stations: List<Station> = [
+    Station { name: "Ópera", docks: 1, periods: [bike_return] },
+    Station { name: "Nuevos Ministerios", docks: 0, periods: [rental] },
+    Station { name: "Sol", docks: 12, periods: [bike_return] },
+    Station { name: "Luna", docks: 1, periods: [rental] },
+  ]
+  plan = Plan(City { stations }, 20)
+  expect tonight(Work(plan, Night { counts: [1, 0, 12, 0] })) == """
+    Tonight's work
+    Station  Now  Collect  Drop  Morning
+    Ópera      1        1     0        0
+    Sol       12        1     0       11
+    Luna       0        0     1        1
+
+    Moves: 2 (2 collected, 1 dropped)
+    Depot: 7 now, 8 in the morning
+    Disappointments: 1.3333 without the work, 0.3333 with it
+
+    """
+}
+
+test "with nothing to move, there's no table" {
+  plan = plan_for("Ópera", fleet: 3)
+  expect tonight(Work(plan, Night { counts: [0], most_moves: 0 })) == """
+    Tonight's work
+    Nothing to move
+
+    Moves: 0 (0 collected, 0 dropped)
+    Depot: 3 now, 3 in the morning
+    Disappointments: 0.9400 without the work, 0.9400 with it
+
+    """
+}
+
+test "a name can't control the terminal from the crew's list" {
+  plan = plan_for("Sol\u{1b}[2J", fleet: 1)
+  expect tonight(Work(plan, Night { counts: [0] })).lines()[2].starts_with("Sol\u{fffd}[2J  ")
 }
