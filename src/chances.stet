@@ -20,6 +20,9 @@ pub fn read_chance(text: Str) -> Chance? {
   if Fraction.read(text) is some(exact) { Chance.of(exact) } else { read_long_chance(text) }
 }
 
+// Reads a chance as the planner writes it, with either a point or a comma before the decimals.
+pub fn read_written_chance(text: Str) -> Chance? { read_chance(text.replace(",", ".")) }
+
 fn read_long_chance(text: Str) -> Chance? {
   written = try decimal.split(text)
   (digits, last_power) = written.significant()

@@ -1,23 +1,51 @@
-// bikes-at-dawn --fleet BIKES [--brief] STATIONS CHANCES
+// bikes-at-dawn --fleet BIKES [--brief] [--tonight FILE [--moves N] [--worth W]] STATIONS CHANCES
+import big { Integer }
 import cli
 import io
 import system
+import ./chances { Chance, read_written_chance }
 import ./figures
 import ./plan { City, Plan }
 import ./report
 import ./sheet { Mistake }
+import ./work { Night, Work }
 
 // Prints the riders who can be expected to find no bike or no free dock, for every starting stock
-// at each station, and the best division of the fleet.
+// at each station, and the best division of the fleet. With --tonight, it also prints the bikes to
+// collect and drop.
 data Options {
   stations: cli.File,  // a CSV file with the columns station and working_docks
   chances: cli.File,   // a CSV file with the columns station, time, rental and return
   fleet: Size,         // the bikes that are available
   brief: Bool,         // print the division without the curves
+  tonight: cli.File?,  // a CSV file with the columns station and bikes, as they stand now
+  moves: MoveLimit?,   // the most moves that the crew can make tonight (no limit if not given)
+  worth: Worth?,       // the riders that a move has to save, from 0 to 1 (0 if not given)
 }
+  where tonight is not none or (moves is none and worth is none),
+    "--moves and --worth need --tonight"
 
 Options is cli.Cli {
-  stations as "STATIONS", chances as "CHANCES", fleet as "--fleet BIKES"
+  stations as "STATIONS",
+  chances as "CHANCES",
+  fleet as "--fleet BIKES",
+  tonight as "--tonight FILE",
+  moves as "--moves N",
+  worth as "--worth W"
+}
+
+type MoveLimit = Integer where not it.negative, "must be at least 0"
+
+data Worth { riders: Chance }
+
+Worth is Shown {
+  fn text(self) -> Text { @riders.text() }
+}
+
+Worth is FromText {
+  misfit = "must be a number from 0 to 1"
+
+  fn read(text: Str) -> Worth? { Worth { riders: try read_written_chance(text) } }
 }
 
 table Trouble   | exit_code: u8 {
@@ -38,7 +66,10 @@ fn wrong_figures(file: cli.File, mistake: Mistake) -> Failure {
   Failure { trouble: :wrong_figures, message: "{file.text()}: {mistake.describe()}" }
 }
 
-fn read_city(options: Options) -> City {
+// `counts` is none without --tonight.
+data Figures { city: City, counts: List<Int>? }
+
+fn read_figures(options: Options) -> Figures {
   // The city is the one in the two files that were named.
   claim before figures.read_stations(text) { read_file(options.stations) returned text }
   claim before figures.read_chances(text, listed) {
@@ -47,18 +78,34 @@ fn read_city(options: Options) -> City {
       and identical(stations, listed)
   }
 
-  claim if succeeds { last figures.read_chances returned city and result == city }
+  claim if succeeds {
+    last figures.read_chances returned city and result.city == city
+  }
 
   station_text = read_file(options.stations)
   chance_text = read_file(options.chances)
+  count_text = options.tonight.map(file => read_file(file))
   listed = figures.read_stations(station_text) catch e { fail wrong_figures(options.stations, e) }
-  figures.read_chances(chance_text, listed) catch e { fail wrong_figures(options.chances, e) }
+  city = figures.read_chances(chance_text, listed) catch e {
+    fail wrong_figures(options.chances, e)
+  }
+
+  (some(file), some(text)) = (options.tonight, count_text)
+    else return Figures { city, counts: none }
+  counts = figures.read_counts(text, listed, options.fleet) catch e { fail wrong_figures(file, e) }
+  Figures { city, counts }
+}
+
+fn Options.night(self, take counts: List<Int>) -> Night {
+  // No bike is moved twice, so a limit that's larger than any fleet is the same as none.
+  most_moves = if @moves?.to_int() is some(most) { Size.of(most) } else { none }
+  Night { counts, most_moves, worth: @worth?.riders else 0 }
 }
 
 fn run(options: Options) {
   // What's printed is the plan for the city that was read, and for the fleet that was given.
-  claim before print_plan(plan, is_brief) {
-    any read_city(from) returned city { from == options and plan.city == city }
+  claim before print_plan(plan, _, is_brief) {
+    any read_figures(from) returned given { from == options and plan.city == given.city }
       and plan.fleet == options.fleet
       and is_brief == options.brief
   }
@@ -67,17 +114,21 @@ fn run(options: Options) {
   claim if succeeds { print_plan returned _ }
   claim never uses Stdout except [print_plan]
 
-  print_plan(Plan(read_city(options), options.fleet), options.brief)
+  Figures { city, counts } = read_figures(options)
+  plan = Plan(city, options.fleet)
+  print_plan(plan, counts.map(now => Work(plan, options.night(now))), options.brief)
 }
 
-fn print_plan(plan: Plan, is_brief: Bool) {
-  claim if succeeds and is_brief { io.printed() == report.division(plan).bytes }
+fn print_plan(plan: Plan, work: Work?, is_brief: Bool) {
+  spec ending = if work is some(chosen) { "\n".bytes + report.tonight(chosen).bytes } else { [] }
+  claim if succeeds and is_brief { io.printed() == report.division(plan).bytes + ending }
   claim if succeeds and not is_brief {
-    io.printed() == report.curves(plan).bytes + report.division(plan).bytes
+    io.printed() == report.curves(plan).bytes + report.division(plan).bytes + ending
   }
 
   curves = if is_brief { "" } else { report.curves(plan) }
-  io.with_stdout(print => print(curves + report.division(plan))) catch e {
+  tonight = if work is some(chosen) { "\n" + report.tonight(chosen) } else { "" }
+  io.with_stdout(print => print(curves + report.division(plan) + tonight)) catch e {
     fail Failure { trouble: :output_lost, message: "the output is incomplete: {e.text()}" }
   }
 }

@@ -246,3 +246,234 @@ test "chances that are out by more than a thousandth are refused by their line" 
     expect run_on(only_sol, chances) == refused(1, "c.csv: line 3: {message}")
   })
 }
+
+data Town { stations: Text, chances: Text }
+
+const three_stations = Town {
+  stations: "station,working_docks\nLavapiés,5\nÓpera,4\nNuevos Ministerios,3\n",
+  chances: """
+    station,time,rental,return,nothing
+    Lavapiés,08:00,0.50,0.10,0.40
+    Lavapiés,08:01,0.60,0.10,0.30
+    Lavapiés,08:02,0.70,0.05,0.25
+    Lavapiés,08:03,0.70,0.05,0.25
+    Lavapiés,08:04,0.60,0.10,0.30
+    Lavapiés,08:05,0.40,0.20,0.40
+    Ópera,08:00,0.30,0.20,0.50
+    Ópera,08:01,0.40,0.30,0.30
+    Ópera,08:02,0.40,0.40,0.20
+    Ópera,08:03,0.35,0.40,0.25
+    Ópera,08:04,0.30,0.30,0.40
+    Ópera,08:05,0.20,0.30,0.50
+    Nuevos Ministerios,08:00,0.05,0.40,0.55
+    Nuevos Ministerios,08:01,0.05,0.50,0.45
+    Nuevos Ministerios,08:02,0.10,0.70,0.20
+    Nuevos Ministerios,08:03,0.10,0.80,0.10
+    Nuevos Ministerios,08:04,0.10,0.70,0.20
+    Nuevos Ministerios,08:05,0.20,0.50,0.30
+    """,
+}
+
+const two_stations = Town {
+  stations: "station,working_docks\nSol,2\nAtocha,2\n",
+  chances: """
+    station,time,rental,return
+    Sol,08:00,0.5,0
+    Sol,08:01,0.5,0
+    Atocha,08:00,0,0.8
+    Atocha,08:01,0,0.5
+    """,
+}
+
+const two_idle_stations = Town {
+  stations: "station,working_docks\nSol,2\nColón,2\nRetiro,2\nPrado,2\n",
+  chances: """
+    station,time,rental,return
+    Sol,08:00,0.5,0
+    Colón,08:00,0.5,0
+    Retiro,08:00,0,0
+    Prado,08:00,0,0
+    """,
+}
+
+fn run_tonight(town: Town, counts: Str, options: Str) -> CommandResult {
+  write_file("t.csv", counts)
+  run_on(town.stations, town.chances, "{options} --tonight t.csv")
+}
+
+// What a night's run should print: the plan that `options` gives without --tonight, then `work`.
+fn plan_and_work(town: Town, options: Str, work: Str) -> CommandResult {
+  plan = run_on(town.stations, town.chances, options)
+  expect plan.exit_code == 0
+  CommandResult { stdout: "{plan.stdout}\nTonight's work\n{work}\n" }
+}
+
+test "with no limit, the work reaches the recommended division" with scenarios {
+  limit = each("", "--moves 4", "--moves +5", "--moves 99999999999999999999", "--worth 0")
+  counts = "station,bikes\nLavapiés,0\nÓpera,3\nNuevos Ministerios,2\n"
+  work = """
+    Station             Now  Collect  Drop  Morning
+    Lavapiés              0        0     4        4
+    Ópera                 3        1     0        2
+    Nuevos Ministerios    2        2     0        0
+
+    Moves: 4 (3 collected, 4 dropped)
+    Depot: 1 now, 0 in the morning
+    Disappointments: 6.0194 without the work, 1.4708 with it
+    """
+  with_tool(() => {
+    expect run_tonight(three_stations, counts, "--fleet 6 --brief {limit}")
+      == plan_and_work(three_stations, "--fleet 6 --brief", work)
+  })
+}
+
+test "with too few moves, those that matter most are made" with scenarios {
+  counts = "bikes;nota;Station\r\n2;;nuevos ministerios\r\n0;vacía; LAVAPIÉS \r\n\r\n3;;Ópera\r\n"
+  work = """
+    Station             Now  Collect  Drop  Morning
+    Lavapiés              0        0     3        3
+    Ópera                 3        1     0        2
+    Nuevos Ministerios    2        2     0        0
+
+    Moves: 3 (3 collected, 3 dropped)
+    Depot: 1 now, 1 in the morning
+    Disappointments: 6.0194 without the work, 1.8819 with it
+    """
+  with_tool(() => {
+    expect run_tonight(three_stations, counts, "--fleet 6 --brief --moves 3")
+      == plan_and_work(three_stations, "--fleet 6 --brief", work)
+  })
+}
+
+test "a move that saves exactly its worth isn't made, and the curves still come first"
+    with scenarios {
+  worth = each("0.65", "0,65", "6.5e-1", "0.6500000000000000009", "1")
+  counts = "station,bikes\nSol,1\nAtocha,2\n"
+  work = """
+    Station  Now  Collect  Drop  Morning
+    Sol        1        0     1        2
+    Atocha     2        1     0        1
+
+    Moves: 1 (1 collected, 1 dropped)
+    Depot: 0 now, 0 in the morning
+    Disappointments: 1.5500 without the work, 0.4000 with it
+    """
+  with_tool(() => {
+    expect run_tonight(two_stations, counts, "--fleet 3 --worth {worth}")
+      == plan_and_work(two_stations, "--fleet 3", work)
+  })
+}
+
+test "an idle bike is used before the depot's, and ties favor the first-listed station"
+    with scenarios {
+  counts = "station,bikes\nSol,0\nColón,0\nRetiro,1\nPrado,1\n"
+  work = """
+    Station  Now  Collect  Drop  Morning
+    Sol        0        0     1        1
+    Prado      1        1     0        0
+
+    Moves: 1 (1 collected, 1 dropped)
+    Depot: 1 now, 1 in the morning
+    Disappointments: 1.0000 without the work, 0.5000 with it
+    """
+  with_tool(() => {
+    expect run_tonight(two_idle_stations, counts, "--fleet 3 --brief --moves 1")
+      == plan_and_work(two_idle_stations, "--fleet 3 --brief", work)
+  })
+}
+
+test "a bike that does no harm stays where it stands" with scenarios {
+  counts = "station,bikes\nSol,2\nColón,1\nRetiro,2\nPrado,0\n"
+  work = """
+    Nothing to move
+
+    Moves: 0 (0 collected, 0 dropped)
+    Depot: 1 now, 1 in the morning
+    Disappointments: 0.0000 without the work, 0.0000 with it
+    """
+  with_tool(() => {
+    expect run_tonight(two_idle_stations, counts, "--fleet 6 --brief")
+      == plan_and_work(two_idle_stations, "--fleet 6 --brief", work)
+  })
+}
+
+test "a bike that does harm goes to the depot, if that's worth a move" with scenarios {
+  chances = """
+    station,time,rental,return
+    Sol,08:00,0.5,0
+    Colón,08:00,0,0.3
+    Retiro,08:00,0,0.6
+    Prado,08:00,0,0.4
+    """
+  town = Town { ..two_idle_stations, chances }
+  counts = "station,bikes\nSol,0\nColón,2\nRetiro,2\nPrado,2\n"
+  work = """
+    Station  Now  Collect  Drop  Morning
+    Sol        0        0     1        1
+    Retiro     2        1     0        1
+    Prado      2        1     0        1
+
+    Moves: 2 (2 collected, 1 dropped)
+    Depot: 0 now, 1 in the morning
+    Disappointments: 1.8000 without the work, 0.3000 with it
+    """
+  with_tool(() => {
+    expect run_tonight(town, counts, "--fleet 6 --brief --moves 5 --worth 0.3")
+      == plan_and_work(town, "--fleet 6 --brief", work)
+  })
+}
+
+test "a mistake in the count names its file, and prints no plan" with scenarios {
+  (rows, fleet, message) = each(
+    (
+      "Sol,1\nAtocha,3\n",
+      9,
+      `line 3: bikes is "3", but must be a whole number from 0 to 2, the station's working docks`,
+    ),
+    ("Sol,1\nLuna,1\n", 9, `line 3: "Luna" isn't in the list of stations`),
+    ("Sol,1\nSol,1\n", 9, `line 3: "Sol" already has a row`),
+    ("Sol,1\n", 9, `"Atocha" has no row`),
+    ("Sol,2\nAtocha,2\n", 3, "the counts add up to 4, but the fleet is only 3"),
+  )
+
+  with_tool(() => {
+    expect run_tonight(two_stations, "station,bikes\n{rows}", "--fleet {fleet} --brief")
+      == refused(1, "t.csv: {message}")
+  })
+}
+
+test "a count that can't be read exits with 2, before any figures are checked" with scenarios {
+  with_tool(() => {
+    expect run_command("--fleet 1 --tonight x s.csv c.csv")
+      == refused(2, "x: no such file or folder")
+    expect run_command("--fleet 1 --tonight x c.csv c.csv")
+      == refused(2, "x: no such file or folder")
+  })
+}
+
+test "a bad limit or worth exits with 2" with scenarios {
+  (option, value) = each(
+    ("--moves", "-1"),
+    ("--moves", "2.5"),
+    ("--moves", "many"),
+    ("--moves", ""),
+    ("--worth", "-1e-40"),
+    ("--worth", "1.0000000000000000001"),
+    ("--worth", "nan"),
+    ("--worth", ""),
+  )
+
+  with_tool(() => {
+    outcome =
+      run_tonight(two_stations, "station,bikes\nSol,1\nAtocha,2\n", "--fleet 3 {option}={value}")
+    expect outcome.exit_code == 2 and outcome.stdout == "" and outcome.stderr.contains(option)
+  })
+}
+
+test "a limit or a worth needs a count, even if it's 0" with scenarios {
+  option = each("--moves 0", "--worth 0")
+  with_tool(() => {
+    expect run_command("--fleet 1 {option} s.csv c.csv")
+      == refused(2, "--moves and --worth need --tonight (see --help)")
+  })
+}

@@ -2,7 +2,7 @@
 import csv
 import time { TimeOfDay }
 import unicode
-import ./chances { Chance, read_chance }
+import ./chances { Chance, read_written_chance }
 import ./station { Docks, max_docks }
 
 // Something that the planner has to correct. It has no line if it's about the file as a whole.
@@ -204,9 +204,8 @@ pub fn Sheet.bikes(self, column: Str, docks: Docks) -> Int {
   fail @misfit(column, "a whole number from 0 to {docks}, the station's working docks")
 }
 
-// Either a point or a comma may come before the decimals.
 pub fn Sheet.chance(self, column: Str) -> Chance {
-  read_chance(@text(column).replace(",", ".")) else fail @misfit(column, "a chance from 0 to 1")
+  read_written_chance(@text(column)) else fail @misfit(column, "a chance from 0 to 1")
 }
 
 // Spreadsheets drop an hour's leading zero, so it's optional.

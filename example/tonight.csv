@@ -1,0 +1,4 @@
+station,bikes
+Lavapiés,0
+Ópera,3
+Nuevos Ministerios,2
