@@ -6,7 +6,7 @@ import re
 import subprocess
 from collections import namedtuple
 
-STATIONS, MINUTES, FLEET, MOST_DOCKS = 600, 360, 5000, 1000
+STATIONS, MINUTES, FLEET, MOST_DOCKS, MOVES = 600, 360, 5000, 1000, 1000
 ROUNDING = 0.00005 + 1e-9  # Half of the last place printed, and the error of the floats here.
 
 Station = namedtuple("Station", "name docks chances")
@@ -104,10 +104,15 @@ def check_curve(rng, station, table, division_row):
     return [float(row[3]) for row in rows]
 
 
-def check_city(rng, city):
-    write_files(rng, city)
+def run(*options):
     command = [os.environ["PROGRAM"], "--fleet", str(FLEET), "stations.csv", "chances.csv"]
-    output = subprocess.check_output(command, encoding="utf-8")
+    return subprocess.check_output(command + list(options), encoding="utf-8")
+
+
+def check_city(rng, city):
+    """Checks the plan, and returns it as it was printed."""
+    write_files(rng, city)
+    output = run()
     *tables, division, summary = output.split("\n\n")
     assert len(tables) == STATIONS
 
@@ -125,11 +130,77 @@ def check_city(rng, city):
             losses.append(totals[stock - 1] - totals[stock])
 
     assert max(gains) - min(losses) <= 4 * ROUNDING, "moving a bike would improve the division"
+    return output
+
+
+def check_work(city, counts, plan, *options):
+    """Checks that the work can be done and adds up, and returns its stocks, moves and riders."""
+    output = run("--tonight", "tonight.csv", *options)
+    assert output.startswith(plan + "\n")
+    table, summary = output[len(plan) + 1 :].split("\n\n")
+    title, header, *rows = map(cells, table.splitlines())
+    assert title == ["Tonight's work"]
+    assert header == ["Station", "Now", "Collect", "Drop", "Morning"]
+
+    listed = {row[0]: int(row[4]) for row in rows}
+    stocks = [listed.get(station.name, now) for station, now in zip(city, counts)]
+    assert all(0 <= stock <= station.docks for station, stock in zip(city, stocks))
+    assert rows == [
+        [station.name, str(now), str(max(now - stock, 0)), str(max(stock - now, 0)), str(stock)]
+        for station, now, stock in zip(city, counts, stocks)
+        if now != stock
+    ]
+
+    moves_line, depot_line, last_line = summary.splitlines()
+    collected, dropped = (sum(int(row[column]) for row in rows) for column in (2, 3))
+    moves = max(collected, dropped)
+    assert moves_line == f"Moves: {moves} ({collected} collected, {dropped} dropped)"
+    assert sum(stocks) <= FLEET
+    assert depot_line == f"Depot: {FLEET - sum(counts)} now, {FLEET - sum(stocks)} in the morning"
+
+    pattern = r"Disappointments: (\S+) without the work, (\S+) with it"
+    figures = re.fullmatch(pattern, last_line).groups()
+    expected = [
+        sum(follow(each.docks, stock, each.chances)[2] for each, stock in zip(city, starts))
+        for starts in (counts, stocks)
+    ]
+    check_figures(last_line, figures, expected)
+    return stocks, moves, figures[1]
+
+
+def check_nights(rng, city, plan):
+    counts = [rng.randint(0, station.docks * 2 // 3) for station in city]
+    rows = [f"{station.name},{now}\n" for station, now in zip(city, counts)]
+    rng.shuffle(rows)
+    with open("tonight.csv", "w", encoding="utf-8") as file:
+        file.writelines(["station,bikes\n"] + rows)
+
+    *tables, division, _ = plan.split("\n\n")
+    _, moves, riders = check_work(city, counts, plan)
+    assert moves > MOVES and riders == cells(division.splitlines()[-1])[-1]
+
+    stocks, moves, _ = check_work(city, counts, plan, "--moves", str(MOVES), "--worth", "0.05")
+    assert moves == MOVES
+
+    # No bike that's dropped would save more elsewhere, and none that's left is missed less than
+    # one that's collected. The depot gains and loses nothing.
+    dropped, collected, gains = [], [], [0]
+    losses = [0] if sum(stocks) < FLEET else []
+    for table, now, stock in zip(tables, counts, stocks):
+        totals = [float(cells(line)[3]) for line in table.splitlines()[2:]]
+        savings = [fewer - more for fewer, more in zip(totals, totals[1:])]
+        dropped += savings[now:stock]
+        collected += savings[stock:now]
+        gains += savings[stock:]
+        losses += savings[:stock]
+
+    assert max(gains) - min(dropped) <= 4 * ROUNDING, "another drop would be better"
+    assert max(collected) - min(losses) <= 4 * ROUNDING, "another bike would be missed less"
 
 
 rng = random.Random(2027)
 city = [random_station(rng, number) for number in range(STATIONS)]
-check_city(rng, city)
+check_nights(random.Random(2028), city, check_city(rng, city))
 
 city = [unrounded(rng, station) for station in city]
 city[0] = city[0]._replace(docks=MOST_DOCKS)
