@@ -82,6 +82,22 @@ fn read_figures(options: Options) -> Figures {
     last figures.read_chances returned city and result.city == city
   }
 
+  // So is the count, which is checked against those stations and the fleet that was given.
+  claim before figures.read_counts(text, listed, fleet) {
+    options.tonight is some(file)
+      and read_file(file) returned text
+      and last figures.read_stations returned stations
+      and identical(stations, listed)
+      and fleet == options.fleet
+  }
+
+  claim if succeeds { (result.counts is none) == (options.tonight is none) }
+  claim if succeeds and result.counts is some(counts) {
+    figures.read_counts returned counts
+      and result.city.can_hold(counts)
+      and counts.sum() <= options.fleet
+  }
+
   station_text = read_file(options.stations)
   chance_text = read_file(options.chances)
   count_text = options.tonight.map(file => read_file(file))
@@ -97,6 +113,14 @@ fn read_figures(options: Options) -> Figures {
 }
 
 fn Options.night(self, take counts: List<Int>) -> Night {
+  claim result.counts == old counts
+  claim result.worth == if @worth is some(given) { given.riders } else { 0 }
+  claim if @moves is some(given) and given.value() <= 1 << 56 {
+    result.most_moves is some(most) and most == given.value()
+  } else {
+    result.most_moves is none
+  }
+
   // No bike is moved twice, so a limit that's larger than any fleet is the same as none.
   most_moves = if @moves?.to_int() is some(most) { Size.of(most) } else { none }
   Night { counts, most_moves, worth: @worth?.riders else 0 }
@@ -108,6 +132,17 @@ fn run(options: Options) {
     any read_figures(from) returned given { from == options and plan.city == given.city }
       and plan.fleet == options.fleet
       and is_brief == options.brief
+  }
+
+  // With --tonight, so is the work for that plan, from the count and the terms that were given.
+  claim before print_plan(plan, work, _) {
+    if work is some(chosen) {
+      chosen.plan == plan and any read_figures(_) returned given {
+        given.counts is some(counts) and chosen.night == options.night(counts)
+      }
+    } else {
+      options.tonight is none
+    }
   }
 
   claim print_plan.calls.size <= 1

@@ -1,30 +1,112 @@
 // Chooses the bikes to carry between places, given what each stock would cost at each of them.
+part proofs/moves
+
 import big { Integer }
 import ./division { Costs }
 
 // The depot takes any number of bikes, and costs nothing whatever it holds.
 pub type Place = depot | station(Costs)
 
+pub spec fn Place.can_hold(self, stock: Int) -> Bool {
+  stock >= 0 and if self is :station(costs) { stock < costs.by_stock.size }
+}
+
+pub spec fn Place.cost(self, stock: Int) -> Int {
+  if self is :station(costs) { costs.at(stock) } else { 0 }
+}
+
+pub spec fn Place.is_convex(self) -> Bool {
+  if self is :station(costs) { costs.is_convex() }
+}
+
+pub spec fn fits(places: [Place], stocks: [Int]) -> Bool {
+  stocks.size == places.size and every i in 0..places.size { places[i].can_hold(stocks[i]) }
+}
+
+pub spec fn total_cost(places: [Place], stocks: [Int]) -> Int {
+  range_list(0, min(places.size, stocks.size)).sum(i => places[i].cost(stocks[i]))
+}
+
+// The bikes that have to be taken away, to get from `now` to `stocks`.
+pub spec fn taken(now: [Int], stocks: [Int]) -> Int {
+  range_list(0, min(now.size, stocks.size)).sum(i => max(now[i] - stocks[i], 0))
+}
+
+pub spec fn is_reachable(places: [Place], now: [Int], most_moves: Int?, stocks: [Int]) -> Bool {
+  fits(places, stocks)
+    and stocks.sum() == now.sum()
+    and if most_moves is some(most) { taken(now, stocks) <= most }
+}
+
+// Counting `worth` for each move, `stocks` costs less than `other`, or the same with no more moves.
+pub spec fn is_as_good(
+  places: [Place],
+  now: [Int],
+  worth: Int,
+  stocks: [Int],
+  other: [Int],
+) -> Bool {
+  ours = total_cost(places, stocks) + worth * taken(now, stocks)
+  theirs = total_cost(places, other) + worth * taken(now, other)
+  ours < theirs or (ours == theirs and taken(now, stocks) <= taken(now, other))
+}
+
 // Carries the bikes one by one, each from where it's missed least to where it saves the most, until
 // the moves run out or the next would save no more than `worth`. A tie favors the earlier place,
 // which is the first to get a bike and the last to lose one. Returns each place's stock afterward.
 pub fn rebalance(places: [Place], now: [Int], most_moves: Int?, worth: Integer) -> List<Int> {
+  proved require fits(places, now), every place in places { place.is_convex() }
+  proved require worth.value() >= 0, if most_moves is some(most) { most >= 0 }
+
+  claim is_reachable(places, now, most_moves, result)
+  claim every other: List<Int> {
+    if is_reachable(places, now, most_moves, other) {
+      is_as_good(places, now, worth.value(), result, other)
+    }
+  }
+
   var stocks = copy now, moves = 0
 
   // What one more bike would save at each place, and what its last bike does.
   var gains = List.filled_by(places.size, at => places[at].saving_above(now[at]))
   var losses = List.filled_by(places.size, at => places[at].saving_above(now[at] - 1))
+
+  // The latest move's gain and loss, and a price at which no other move would pay.
+  spec var high = steepest(places, now, places.size), low = -high - worth.value() - 1, price = 0
   while moves != most_moves {
+    invariant fits(places, stocks) and stocks.sum() == now.sum()
+    invariant moves == taken(now, stocks) and if most_moves is some(most) { moves <= most }
+    invariant are_savings_above(gains, places, stocks, 0)
+    invariant are_savings_above(losses, places, stocks, -1)
+    invariant high - low > worth.value() and all_stop_at(places, now, stocks, high, low)
+
+    spec price = low + worth.value()
     (to, gain) = first_largest(gains) else break
+    spec price = max(price, gain.value())
     (from, loss) = last_smallest(losses) else break
     if gain.sub(loss).compare(worth) <= 0 { break }
 
+    proof best_move_keeps_prices(places, now, stocks, high, low, from, to)
+    spec high = gain.value()
+    spec low = loss.value()
     stocks[from] -= 1
     stocks[to] += 1
     moves += 1
-    for at in [from, to] {
-      gains[at] = places[at].saving_above(stocks[at])
-      losses[at] = places[at].saving_above(stocks[at] - 1)
+    gains[from] = places[from].saving_above(stocks[from])
+    losses[from] = places[from].saving_above(stocks[from] - 1)
+    gains[to] = places[to].saving_above(stocks[to])
+    losses[to] = places[to].saving_above(stocks[to] - 1)
+  }
+
+  prove moves == most_moves or all_stop_at(places, now, stocks, price, price - worth.value())
+  prove every other: List<Int> {
+    if is_reachable(places, now, most_moves, other) {
+      is_as_good(places, now, worth.value(), stocks, other)
+    }
+  } by {
+    no_other_is_cheaper(places, now, stocks, other, high, low)
+    if moves != most_moves {
+      no_other_is_cheaper(places, now, stocks, other, price, price - worth.value())
     }
   }
 
@@ -33,6 +115,8 @@ pub fn rebalance(places: [Place], now: [Int], most_moves: Int?, worth: Integer) 
 
 // Returns what's saved by one bike more than `stock`, or none if the place can't hold both stocks.
 fn Place.saving_above(self, stock: Int) -> Integer? {
+  claim @is_saving_above(result, stock)
+
   if stock < 0 { return none }
   match self {
     :depot => Integer.from_int(0)
@@ -41,6 +125,17 @@ fn Place.saving_above(self, stock: Int) -> Integer? {
 }
 
 fn first_largest(savings: [Integer?]) -> (Size, read Integer)? {
+  claim if result is some((at, found)) {
+    at < savings.size
+      and savings[at] is some(chosen)
+      and chosen.value() == found.value()
+      and every entry in savings {
+        if entry is some(saving) { saving.value() <= found.value() }
+      }
+  } else {
+    every entry in savings { entry is none }
+  }
+
   var best: (Size, read Integer)? = none
   for at, entry in savings {
     saving = entry else continue
@@ -52,6 +147,17 @@ fn first_largest(savings: [Integer?]) -> (Size, read Integer)? {
 }
 
 fn last_smallest(savings: [Integer?]) -> (Size, read Integer)? {
+  claim if result is some((at, found)) {
+    at < savings.size
+      and savings[at] is some(chosen)
+      and chosen.value() == found.value()
+      and every entry in savings {
+        if entry is some(saving) { saving.value() >= found.value() }
+      }
+  } else {
+    every entry in savings { entry is none }
+  }
+
   var best: (Size, read Integer)? = none
   for at, entry in savings {
     saving = entry else continue

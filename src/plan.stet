@@ -17,16 +17,16 @@ fn have_same_outcomes(ours: [Period], theirs: [Period]) -> Bool {
 }
 
 // Each station gets a stock from zero to its working docks.
-spec fn City.can_hold(self, stocks: [Int]) -> Bool {
+pub spec fn City.can_hold(self, stocks: [Int]) -> Bool {
   stocks.size == @stations.size
     and every i, station in @stations { 0 <= stocks[i] <= station.docks }
 }
 
-spec fn disappointed(periods: [Period], docks: Int, stock: Int) -> Int {
+pub spec fn disappointed(periods: [Period], docks: Int, stock: Int) -> Int {
   turned_away(:renting, periods, docks, stock) + turned_away(:returning, periods, docks, stock)
 }
 
-spec fn City.disappointments(self, stocks: [Int]) -> Int {
+pub spec fn City.disappointments(self, stocks: [Int]) -> Int {
   range_list(0, min(@stations.size, stocks.size))
     .sum(i => disappointed(@stations[i].periods, @stations[i].docks, stocks[i]))
 }

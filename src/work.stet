@@ -1,13 +1,40 @@
 // Tonight's work: the best morning that the crew can reach from where the bikes are now.
+part proofs/work
+
+import big { Integer }
 import ./chances { Chance, certain }
-import ./curve { Curve }
+import ./curve { Curve, morning_count }
 import ./division { Costs }
 import ./moves { Place }
-import ./plan { Plan }
+import ./plan { City, Plan, disappointed, savings_diminish }
+import ./station { Station }
 
 // `counts` has the bikes at each station now, and the rest of the fleet is in the depot. `worth` is
 // the riders that a move has to save.
 pub data Night { counts: List<Int>, most_moves: Size? = none, worth: Chance = 0 }
+
+pub spec fn Night.collected(self, stocks: [Int]) -> Int {
+  range_list(0, min(@counts.size, stocks.size)).sum(i => max(@counts[i] - stocks[i], 0))
+}
+
+pub spec fn Night.dropped(self, stocks: [Int]) -> Int {
+  range_list(0, min(@counts.size, stocks.size)).sum(i => max(stocks[i] - @counts[i], 0))
+}
+
+pub spec fn Night.moves_to(self, stocks: [Int]) -> Int { max(@collected(stocks), @dropped(stocks)) }
+
+// The stocks fit their stations, the fleet has enough bikes, and the crew has enough moves.
+pub spec fn Night.can_reach(self, plan: Plan, stocks: [Int]) -> Bool {
+  plan.city.can_hold(stocks)
+    and stocks.sum() <= plan.fleet
+    and if @most_moves is some(most) { @moves_to(stocks) <= most }
+}
+
+// The disappointments plus the worth of each move, added up over all mornings, in a chance's units.
+spec fn Night.cost(self, city: City, stocks: [Int]) -> Int {
+  mornings = if city.stations.size > 0 { morning_count(city.stations[0].periods) } else { 1 }
+  city.disappointments(stocks) * certain + mornings * @worth.units * @moves_to(stocks)
+}
 
 // `stocks` and `depot` are the morning's, once the work is done.
 pub type Work {
@@ -16,19 +43,66 @@ pub type Work {
   pub readonly stocks: List<Int>,
   pub readonly depot: Int,
 }
+  claim @plan.city.stations.size > 0 and @plan.city.can_hold(@night.counts)
+  claim @night.counts.sum() <= @plan.fleet
+  // The crew can do it within the allowed moves, and it leaves each station within its docks.
+  claim @night.can_reach(@plan, @stocks)
+  // The morning's stations and depot add up to the fleet.
+  claim @stocks.sum() + @depot == @plan.fleet
+  // No other work does better, and any with fewer moves does worse.
+  claim every other: List<Int> {
+    if @night.can_reach(@plan, other) {
+      @night.cost(@plan.city, @stocks) <= @night.cost(@plan.city, other)
+        and if @night.moves_to(other) < @night.moves_to(@stocks) {
+          @night.cost(@plan.city, @stocks) < @night.cost(@plan.city, other)
+        }
+    }
+  }
 
 pub fn Work.new(plan: Plan, take night: Night) -> Work {
   require not plan.curves.is_empty()
+  proved require plan.city.can_hold(night.counts), night.counts.sum() <= plan.fleet
+  claim result.plan == plan and result.night == old night
 
   // Ties favor the earlier place, so with the depot first, they leave the fewest bikes at stations.
   places = [Place.depot] + plan.curves.map(each => Place.station(scaled_costs(each)))
   now = [plan.fleet - night.counts.sum()] + night.counts
   worth = plan.curves[0].mornings.mul_int(night.worth.units)
+  proof places_are_convex(places, plan.city)
+  proof places_stand_for_city(places, plan.city, night, now, now)
   morning = moves.rebalance(places, now, night.most_moves, worth)
+  proof best_for_places_is_best(places, plan, night, now, worth, morning)
   Work { plan, night, stocks: morning[1..], depot: morning[0] }
 }
 
 // Counts riders in the units of a chance, so that they can be compared exactly with a move's worth.
 fn scaled_costs(curve: Curve) -> Costs {
   Costs { by_stock: curve.points.map(point => point.total().mul_int(certain)) }
+}
+
+// With no limit, and moves that cost nothing, the work is as good as the recommended division.
+pub proof fn free_moves_match_the_division(work: Work) {
+  require work.night.most_moves is none, work.night.worth == 0
+
+  spec city = work.plan.city
+  claim city.disappointments(work.stocks) == city.disappointments(work.plan.stocks)
+}
+
+// The work never leaves riders worse off than if the crew had stayed at home.
+pub proof fn work_does_no_harm(work: Work) {
+  spec city = work.plan.city
+  claim city.disappointments(work.stocks) <= city.disappointments(work.night.counts)
+  claim if work.night.moves_to(work.stocks) > 0 {
+    city.disappointments(work.stocks) < city.disappointments(work.night.counts)
+  }
+
+  prove work.night.moves_to(work.night.counts) == 0
+  prove work.night.can_reach(work.plan, work.night.counts)
+}
+
+// The depot never has to give more bikes than it holds, once those that were collected are used.
+pub proof fn depot_has_enough(work: Work) {
+  spec in_depot = work.plan.fleet - work.night.counts.sum()
+  claim in_depot + work.night.collected(work.stocks) - work.night.dropped(work.stocks) == work.depot
+  claim work.depot >= 0
 }

@@ -8,7 +8,7 @@ spec fn are_costs_of(costs: Costs, station: Station) -> Bool {
 }
 
 // What's saved by starting with one bike more than `stock`.
-spec fn saving(periods: [Period], docks: Int, stock: Int) -> Int {
+pub spec fn saving(periods: [Period], docks: Int, stock: Int) -> Int {
   disappointed(periods, docks, stock) - disappointed(periods, docks, stock + 1)
 }
 
@@ -45,7 +45,7 @@ proof fn saving_is_bounded(periods: [Period], docks: Int, stock: Int) {
   }
 }
 
-proof fn savings_diminish(periods: [Period], docks: Int, stock: Int) {
+pub proof fn savings_diminish(periods: [Period], docks: Int, stock: Int) {
   require 0 < stock < docks
   claim saving(periods, docks, stock) <= saving(periods, docks, stock - 1)
 
