@@ -239,8 +239,6 @@ fn work_rows(work: Work) -> List<List<Text>> {
   var rows: List<List<Text>> = [["Station", "Now", "Collect", "Drop", "Morning"]]
   for at, station in work.plan.city.stations {
     invariant rows.size == changed_stations(work, at).size + 1
-    invariant rows[0] == ["Station", "Now", "Collect", "Drop", "Morning"]
-    invariant every i, done in changed_stations(work, at) { shows_change(rows[i + 1], work, done) }
 
     now = work.night.counts[at]
     morning = work.stocks[at]

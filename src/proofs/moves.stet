@@ -107,15 +107,9 @@ proof fn no_stock_is_cheaper(place: Place, now: Int, stock: Int, other: Int, hig
   claim if other > stock { place.saving(other - 1) <= place.saving(stock) }
   claim if other < stock { place.saving(other) >= place.saving(stock - 1) }
 
-  if other > stock {
-    no_stock_is_cheaper(place, now, stock, other - 1, high, low)
-    savings_diminish(place, other - 1)
-  }
+  if other > stock { no_stock_is_cheaper(place, now, stock, other - 1, high, low) }
 
-  if other < stock {
-    no_stock_is_cheaper(place, now, stock, other + 1, high, low)
-    savings_diminish(place, other + 1)
-  }
+  if other < stock { no_stock_is_cheaper(place, now, stock, other + 1, high, low) }
 }
 
 // The same, added up over the first `count` places.

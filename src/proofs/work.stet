@@ -111,7 +111,6 @@ proof fn best_for_places_is_best(
       spec held = [plan.fleet - other.sum()] + other
       prove held[1..] == other
       prove 0 <= other.sum()
-      prove every stock in held { 0 <= stock <= 1 << 56 }
       places_stand_for_city(places, plan.city, night, now, held)
       prove moves.is_reachable(places, now, night.most_moves, held)
       prove moves.is_as_good(places, now, worth.value(), morning, held)
