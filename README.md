@@ -1,13 +1,13 @@
 # Bikes at Dawn
 
-Works out how many riders can be expected to find no bike or no free dock, for every stock that each station could start the morning with. It then shares out the fleet so as to disappoint the fewest.
+Works out how many riders can be expected to find no bike or no free dock, for every stock that each station could start the morning with. It then shares out the fleet so as to disappoint the fewest. Given where the bikes are now, it tells the crew what to collect and drop.
 
 ## Running it
 
     stet release -o out/bikes-at-dawn
     out/bikes-at-dawn --fleet 6 example/stations.csv example/chances.csv
 
-It prints a curve like this for each station, and then the division. `--brief` prints only the division.
+It prints a curve like this for each station, and then the division. `--brief` leaves out the curves.
 
     Ópera (4 working docks)
     Bikes  No bike  No dock   Total
@@ -30,9 +30,36 @@ A bike that wouldn't help anywhere stays in the depot.
 
 It exits with 1 for a mistake in the figures, 2 for a wrong option or an unreadable file, 3 if the plan couldn't be written, 102 if memory ran out, and 141 if its reader stopped early, as `head` does.
 
-## The two files
+## Tonight's work
 
-Both are CSV in UTF-8, with a header. Semicolons and decimal commas, as a Spanish spreadsheet saves them, work too.
+`--tonight` names a count of the bikes that stand at each station now. The rest of the fleet is in the depot.
+
+    out/bikes-at-dawn --fleet 6 --tonight example/tonight.csv --moves 3 example/stations.csv example/chances.csv
+
+After the division, it lists the stations whose stock should change, or says `Nothing to move`:
+
+    Tonight's work
+    Station             Now  Collect  Drop  Morning
+    Lavapiés              0        0     3        3
+    Ópera                 3        1     0        2
+    Nuevos Ministerios    2        2     0        0
+
+    Moves: 3 (3 collected, 3 dropped)
+    Depot: 1 now, 1 in the morning
+    Disappointments: 6.0194 without the work, 1.8819 with it
+
+**Where this list differs from the recommended division, the crew follows the list.** The division takes no account of where the bikes are. Here it has 4 at Lavapiés, which would take a fourth move.
+
+A move carries one bike from a station or the depot to another station or the depot.
+
+- `--moves N` allows at most N moves. Without it there's no limit.
+- `--worth W` is the riders that a move must save to be worth making. It's written as a chance is, from 0 to 1, and is 0 if not given. A move that saves exactly W isn't made.
+
+Both need `--tonight`. The work that's chosen has the least expected disappointments plus W for each move. A tie goes to the fewest moves, then to the fewest bikes at stations, and then to the most bikes at the first-listed station, at the second, and so on. So a bike that does no harm stays where it stands unless it's wanted elsewhere, and then it's used before one from the depot.
+
+## The files
+
+All are CSV in UTF-8, with a header. Semicolons and decimal commas, as a Spanish spreadsheet saves them, work too.
 
 A row is one line. A cell with a line break in it is refused, even in a column that isn't read, so **a spreadsheet with notes of several lines is refused** until each is put on one line. So is a lone `"` that's typed as a ditto mark. Quoted cells on one line are fine.
 
@@ -53,12 +80,17 @@ Chances are from 0 to 1, with any number of decimal places, and may have an expo
 
 Rental and return together may not be more than 1. `nothing` is optional, and is only a check: where it's given, the three must add up to between 0.999 and 1.001, with both ends allowed.
 
+The count for `--tonight` has exactly one row for each station, with a whole number from 0 to its working docks. The counts may not add up to more than the fleet.
+
+    station,bikes
+    Ópera,3
+
 Check two things yourself, since neither gets a warning:
 
 - **A period that every station lacks isn't refused,** because times needn't be evenly spaced. The plan just leaves it out. With only one station, that goes for any row that you leave out.
 - **Periods don't run past midnight.** 00:00 is the earliest time, so it's taken to come before 23:59.
 
-The arithmetic is exact, so the time grows with the docks, with the decimal places that are kept, and with the square of the periods. On four cores, 600 stations of 30 docks with chances to four places take about 2 seconds for 360 periods, and 14 seconds for 1,440. With unrounded chances, as a script writes them, they take about 5 and 65 seconds.
+The arithmetic is exact, so the time grows with the docks, with the decimal places that are kept, and with the square of the periods. On four cores, 600 stations of 30 docks with chances to four places take about 2 seconds for 360 periods, and 14 seconds for 1,440. With unrounded chances, as a script writes them, they take about 5 and 65 seconds. At that size, `--tonight` adds too little time to notice.
 
 ## What's proved
 
@@ -73,6 +105,7 @@ The arithmetic is exact, so the time grows with the docks, with the decimal plac
 - Two rows for one station and time are refused. So is a station with no row for a time that another has, a `nothing` that doesn't make the chances add up to between 0.999 and 1.001, and a header that lacks a column that's asked for, or has it twice.
 - A row's chances, once they're read, are accepted just if rental and return are together at most 1, and any `nothing` brings them to between 0.999 and 1.001. A period is made from rental and return alone.
 - Once the rows of chances have all been read, they're accepted unless there are none or one is missing.
+- A count of bikes is accepted just if it's a whole number from 0 to its station's docks. If tonight's file is accepted, every station has a row, every row gives the count of the station that it names, and the counts add up to no more than the fleet.
 
 **Planning,** for any city and any fleet (see `Plan` in src/plan.stet):
 
@@ -81,13 +114,22 @@ The arithmetic is exact, so the time grows with the docks, with the decimal plac
 - Each curve is exactly the expected riders who find no bike and no free dock, as `turned_away` in src/curve.stet defines them.
 - Moving one bike between stations never improves the division. Nor does any other division of the fleet, and any that sends fewer bikes out is worse.
 
+**Tonight's work,** for any count, limit and worth (see `Work` in src/work.stet):
+
+- It needs no more moves than allowed, and leaves each station between zero and its working docks.
+- The morning's stations and depot add up to the fleet, and the depot never ends below zero.
+- No other work within the allowed moves does better, counting the worth of each move, and any with fewer moves does worse.
+- With no limit and a worth of 0, it disappoints exactly as few riders as the recommended division.
+- If there's anything to move, fewer riders are disappointed than if the crew did nothing.
+
 **Printing** (src/report.stet and src/main.stet). These proofs stop at the cells that are handed to the library's `unicode.format_table`. How it lines them up is only tested.
 
 - The division has a row for each station, in order, with its name, docks, planned bikes and the disappointments for that stock. "All stations" has their sums, taken before rounding.
 - Every number in the Bikes column fits its station, and the stations' bikes plus the depot's on the last line equal the fleet.
 - A curve has a row for each stock with that stock's disappointments, and just the planned one is marked.
+- The crew's list has a row for just the stations whose stock changes, in order, with the count, the bikes to collect or to drop, and the morning's stock. The lines below it have that work's moves, its depot, and all stations' disappointments without it and with it.
 - Each figure is the exact one rounded to four decimal places, with a half going up.
-- Once its options are read, the command exits with 0 only if it printed just these tables, once, for the city that was read and the fleet in those options. `--brief` leaves out the curves. If the figures are refused, no plan is printed.
+- Once its options are read, the command exits with 0 only if it printed just these tables, once, for the city and the count that were read, and the fleet, limit and worth in those options. The work is printed just if `--tonight` was given. `--brief` leaves out the curves. If the figures are refused, no plan is printed.
 
 ## What's only tested
 
@@ -95,9 +137,10 @@ The arithmetic is exact, so the time grows with the docks, with the decimal plac
 - Reading a cell as a chance or a time. Generated rows are written with each separator and read back. Long chances are compared with exact division, and every text of up to five characters from `019.+-eE` and a space with the library's reading of it.
 - Dropping the spaces around a cell, and which names match: case and outer spaces don't count, and accents do.
 - That a valid header or row is accepted, and that a chance outside 0 to 1 gets a message. Generated cities are read from shuffled rows, and again with a row lost or repeated.
+- That a valid count file is accepted, and that one with a repeated station is refused.
 - Reading the options and the files, the words of each refusal, and which exit code each failure gets.
-- Lining up the tables, each curve's title, and who wins a tie.
-- That `turned_away` means what the spec does. Curves are compared with playing out every possible morning at small stations. test/large_city.py, which needs Python 3, gives the built program 600 stations in shuffled rows, first with chances to four places, and then with unrounded ones and a station of 1000 docks. It checks every cell of the division, and up to two stocks on each curve, against a separate model.
+- Lining up the tables, each curve's title, and who wins a tie, apart from the rules on the fewest bikes out in the division and the fewest moves in the work. The work is compared with trying every morning in generated cities of four stations, with all three rules for ties.
+- That `turned_away` means what the spec does. Curves are compared with playing out every possible morning at small stations. test/large_city.py, which needs Python 3, gives the built program 600 stations in shuffled rows, first with chances to four places, and then with unrounded ones and a station of 1000 docks. It checks every cell of the division, and up to two stocks on each curve, against a separate model. For the first city it also checks two nights' work, one of them limited to 1,000 moves.
 
 ## What's checked at run time
 

@@ -451,6 +451,14 @@ test "a count that can't be read exits with 2, before any figures are checked" w
   })
 }
 
+test "a mistake in the chances is reported before one in the count" with scenarios {
+  town = Town { ..two_stations, chances: "station,time,rental,return\n" }
+  with_tool(() => {
+    expect run_tonight(town, "station,bikes\n", "--fleet 3")
+      == refused(1, "c.csv: there are no periods")
+  })
+}
+
 test "a bad limit or worth exits with 2" with scenarios {
   (option, value) = each(
     ("--moves", "-1"),
