@@ -1,7 +1,9 @@
 # Notes
 
 ## Open questions
-There are none.
+`--at-least N` asks for N bikes at every station, and doesn't say what to do when no crew could manage that. Rules 1 and 8 come first, so for now:
+1. **A station has fewer than N working docks.** It's left full, the others get their N, and a line on standard error says how many such stations there are. Refusing would let one closed station rule the option out for the whole city. Is full right, given that it leaves no dock for an early return?
+2. **The fleet or `--moves` is too small.** The run is refused with 1, says how many bikes or moves are needed, and prints no plan. Would a list that gets as near as it can be better? If so, which stations should go short?
 
 ## Rules that must always hold
 1. A station never holds fewer than zero bikes or more than its working docks.
@@ -12,7 +14,8 @@ There are none.
 6. Figures that are impossible, missing or given twice are refused, and never turned into a plan.
 7. Every line of figures in the files, tonight's count included, is either used in the plan, or the run is refused.
 8. The crew can always do tonight's work as printed. It needs no more moves than allowed, leaves each station between zero and its working docks, and the morning's stations and depot add up to the fleet.
-9. No other work within the allowed moves does better, counting `--worth` for each move. With no limit and a worth of 0, it disappoints exactly as few riders as the recommended division.
+9. No other work that keeps rules 8 and 10 does better, counting `--worth` for each move. With no limit and a worth of 0, it disappoints exactly as few riders as the recommended division, so long as that division keeps rule 10.
+10. Tonight's work leaves every station with at least the bikes that `--at-least` asks for, or full if it has fewer working docks than that.
 
 ## Other rules
 - In the recommended division, a bike that helps nowhere stays in the depot, even if there's a dock for it.
@@ -42,9 +45,11 @@ There are none.
 - Tonight's count is read by the same rules as the other two files. Each station needs exactly one row, with a whole number from 0 to its working docks, and the counts may not add up to more than the fleet.
 - A bad count, an unknown station or a repeated one is refused by its line. After the last row, the first-listed station that has none is refused by its name, and only then are the counts compared with the fleet.
 - A night's moves are the larger of the bikes collected from stations and the bikes dropped at them. No station has both. The depot takes any number, and gives only what it holds.
-- A move saves what collecting its bike and dropping it save together, and one that saves exactly `--worth` isn't made.
+- A move saves what collecting its bike and dropping it save together, and one that saves exactly `--worth` isn't made, unless `--at-least` needs it.
+- A station is brought up to `--at-least` whatever that costs, with the bikes that are missed least, at stations or in the depot. Those moves count toward `--moves`. The curves and the recommended division take no account of it.
+- If both the fleet and `--moves` are too small for `--at-least`, the fleet is reported.
 - Of equally good work, the one with the fewest moves wins, then the one with the fewest bikes at stations, and then the one with the most bikes at the first-listed station, at the second, and so on.
 - `--worth` is written as a chance is, so it may have a decimal comma or an exponent, and its digits past the 18th place are dropped.
-- `--moves` and `--worth` are refused without `--tonight`, even if they're 0.
+- `--moves`, `--worth` and `--at-least` are refused without `--tonight`, even if they're 0.
 - If an option is given twice, the last one counts.
-- Only the first mistake is reported, and no plan is printed. A file that can't be read comes before any mistake in the figures, which are checked in the order stations, chances, count.
+- Only the first mistake is reported, and no plan is printed. A file that can't be read comes before any mistake in the figures, which are checked in the order stations, chances, count. Whether `--at-least` can be met is checked last.
