@@ -4,19 +4,25 @@ part proofs/moves
 import big { Integer }
 import ./division { Costs }
 
-// The depot takes any number of bikes, and costs nothing whatever it holds.
-pub type Place = depot | station(Costs)
+// The depot takes any number of bikes, and costs nothing whatever it holds. A station has to be
+// left with at least its `minimum`.
+pub type Place = depot | station(Costs, minimum: Size)
 
+pub fn Place.minimum(self) -> Size {
+  if self is :station(_, minimum) { minimum } else { 0 }
+}
+
+// The place may be left with this stock.
 pub spec fn Place.can_hold(self, stock: Int) -> Bool {
-  stock >= 0 and if self is :station(costs) { stock < costs.by_stock.size }
+  stock >= @minimum() and if self is :station(costs, _) { stock < costs.by_stock.size }
 }
 
 pub spec fn Place.cost(self, stock: Int) -> Int {
-  if self is :station(costs) { costs.at(stock) } else { 0 }
+  if self is :station(costs, _) { costs.at(stock) } else { 0 }
 }
 
 pub spec fn Place.is_convex(self) -> Bool {
-  if self is :station(costs) { costs.is_convex() }
+  if self is :station(costs, _) { costs.is_convex() }
 }
 
 pub spec fn fits(places: [Place], stocks: [Int]) -> Bool {
@@ -30,6 +36,18 @@ pub spec fn total_cost(places: [Place], stocks: [Int]) -> Int {
 // The bikes that have to be taken away, to get from `now` to `stocks`.
 pub spec fn taken(now: [Int], stocks: [Int]) -> Int {
   range_list(0, min(now.size, stocks.size)).sum(i => max(now[i] - stocks[i], 0))
+}
+
+// The bikes that the places lack, to have their minimums.
+pub spec fn lacking(places: [Place], now: [Int]) -> Int {
+  range_list(0, min(places.size, now.size)).sum(i => max(places[i].minimum() - now[i], 0))
+}
+
+// Each place has room for its stock and its minimum, and there are bikes enough for the minimums.
+pub spec fn can_top_up(places: [Place], now: [Int]) -> Bool {
+  now.size == places.size
+    and range_list(0, places.size).sum(i => places[i].minimum()) <= now.sum()
+    and every i in 0..places.size { places[i].can_hold(max(now[i], places[i].minimum())) }
 }
 
 pub spec fn is_reachable(places: [Place], now: [Int], most_moves: Int?, stocks: [Int]) -> Bool {
@@ -51,12 +69,13 @@ pub spec fn is_as_good(
   ours < theirs or (ours == theirs and taken(now, stocks) <= taken(now, other))
 }
 
-// Carries the bikes one by one, each from where it's missed least to where it saves the most, until
-// the moves run out or the next would save no more than `worth`. A tie favors the earlier place,
-// which is the first to get a bike and the last to lose one. Returns each place's stock afterward.
+// Brings each place up to its minimum. Then it carries the bikes one by one, each from where it's
+// missed least to where it saves the most, until the moves run out or the next would save no more
+// than `worth`. A tie favors the earlier place, which is the first to get a bike and the last to
+// lose one. Returns each place's stock afterward.
 pub fn rebalance(places: [Place], now: [Int], most_moves: Int?, worth: Integer) -> List<Int> {
-  proved require fits(places, now), every place in places { place.is_convex() }
-  proved require worth.value() >= 0, if most_moves is some(most) { most >= 0 }
+  proved require can_top_up(places, now), every place in places { place.is_convex() }
+  proved require worth.value() >= 0, if most_moves is some(most) { most >= lacking(places, now) }
 
   claim is_reachable(places, now, most_moves, result)
   claim every other: List<Int> {
@@ -65,11 +84,11 @@ pub fn rebalance(places: [Place], now: [Int], most_moves: Int?, worth: Integer) 
     }
   }
 
-  var stocks = copy now, moves = 0
+  var (stocks, moves) = top_up(places, now)
 
   // What one more bike would save at each place, and what its last bike does.
-  var gains = List.filled_by(places.size, at => places[at].saving_above(now[at]))
-  var losses = List.filled_by(places.size, at => places[at].saving_above(now[at] - 1))
+  var gains = List.filled_by(places.size, at => places[at].saving_above(stocks[at]))
+  var losses = List.filled_by(places.size, at => places[at].saving_above(stocks[at] - 1))
 
   // The latest move's gain and loss, and a price at which no other move would pay.
   spec var high = steepest(places, now, places.size), low = -high - worth.value() - 1, price = 0
@@ -113,14 +132,35 @@ pub fn rebalance(places: [Place], now: [Int], most_moves: Int?, worth: Integer) 
   stocks
 }
 
+// Gives each place the bikes that it lacks, whatever that costs, and takes them from where they're
+// missed least. Returns each place's stock afterward, and the moves that were made.
+fn top_up(places: [Place], now: [Int]) -> (List<Int>, Int) {
+  proved require can_top_up(places, now), every place in places { place.is_convex() }
+
+  var stocks = List.filled_by(places.size, at => max(now[at], places[at].minimum()))
+  var losses = List.filled_by(places.size, at => places[at].saving_above(stocks[at] - 1))
+  moves = stocks.sum() - now.sum()
+  for _ in 0..moves {
+    (from, _) = last_smallest(losses) else panic("there are bikes enough for the minimums")
+    stocks[from] -= 1
+    losses[from] = places[from].saving_above(stocks[from] - 1)
+  }
+
+  (stocks, moves)
+}
+
 // Returns what's saved by one bike more than `stock`, or none if the place can't hold both stocks.
 fn Place.saving_above(self, stock: Int) -> Integer? {
   claim @is_saving_above(result, stock)
 
-  if stock < 0 { return none }
+  if stock < @minimum() { return none }
   match self {
     :depot => Integer.from_int(0)
-    :station(costs) => if stock + 1 < costs.by_stock.size { costs.next_saving(stock) } else { none }
+    :station(costs, _) => if stock + 1 < costs.by_stock.size {
+      costs.next_saving(stock)
+    } else {
+      none
+    }
   }
 }
 

@@ -65,7 +65,7 @@ pub fn Work.new(plan: Plan, take night: Night) -> Work {
   claim result.plan == plan and result.night == old night
 
   // Ties favor the earlier place, so with the depot first, they leave the fewest bikes at stations.
-  places = [Place.depot] + plan.curves.map(each => Place.station(scaled_costs(each)))
+  places = [Place.depot] + plan.curves.map(each => Place.station(scaled_costs(each), 0))
   now = [plan.fleet - night.counts.sum()] + night.counts
   worth = plan.curves[0].mornings.mul_int(night.worth.units)
   proof places_are_convex(places, plan.city)

@@ -2,7 +2,7 @@
 part of work
 
 spec fn stands_for(place: Place, station: Station) -> Bool {
-  place is :station(costs)
+  place is :station(costs, _)
     and costs.by_stock.size == station.docks + 1
     and every stock in 0..=station.docks {
       costs.at(stock) == disappointed(station.periods, station.docks, stock) * certain
