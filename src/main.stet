@@ -8,7 +8,7 @@ import ./figures
 import ./plan { City, Plan }
 import ./report
 import ./sheet { Mistake }
-import ./work { Night, Work }
+import ./work { Night, Shortage, Work }
 
 // Prints the riders who can be expected to find no bike or no free dock, for every starting stock
 // at each station, and the best division of the fleet. With --tonight, it also prints the bikes to
@@ -50,6 +50,7 @@ Worth is FromText {
 
 table Trouble   | exit_code: u8 {
   wrong_figures | 1
+  out_of_reach  | 1
   unreadable    | 2
   output_lost   | 3
 }
@@ -64,6 +65,16 @@ fn read_file(file: cli.File) -> Text {
 
 fn wrong_figures(file: cli.File, mistake: Mistake) -> Failure {
   Failure { trouble: :wrong_figures, message: "{file.text()}: {mistake.describe()}" }
+}
+
+fn out_of_reach(shortage: Shortage, fleet: Size) -> Failure {
+  message = match shortage {
+    :bikes(needed) => "the bikes for --at-least add up to {needed}, but the fleet is only {fleet}"
+    :moves(needed, allowed) =>
+      "the moves for --at-least add up to {needed}, but --moves is only {allowed}"
+  }
+
+  Failure { trouble: :out_of_reach, message }
 }
 
 // `counts` is none without --tonight.
@@ -151,7 +162,11 @@ fn run(options: Options) {
 
   Figures { city, counts } = read_figures(options)
   plan = Plan(city, options.fleet)
-  print_plan(plan, counts.map(now => Work(plan, options.night(now))), options.brief)
+  work = counts.map(now => Work(plan, options.night(now))) catch e {
+    fail out_of_reach(e, options.fleet)
+  }
+
+  print_plan(plan, work, options.brief)
 }
 
 fn print_plan(plan: Plan, work: Work?, is_brief: Bool) {

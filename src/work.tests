@@ -3,8 +3,8 @@ import ./plan { City }
 import ./station { Period, Station }
 
 // Tries every morning, and chooses one in the ticket's words. `curves` has each station's
-// disappointments, added up over `mornings`.
-fn best_by_trying(curves: [List<Int>], mornings: Int, fleet: Int, night: Night) -> List<Int> {
+// disappointments, added up over `mornings`. Returns none if no morning will do.
+fn best_by_trying(curves: [List<Int>], mornings: Int, fleet: Int, night: Night) -> List<Int>? {
   var choices: List<List<Int>> = [[]]
   for curve in curves {
     choices = choices.flat_map(so_far => List.filled_by(curve.size, stock => so_far + [stock]))
@@ -13,6 +13,8 @@ fn best_by_trying(curves: [List<Int>], mornings: Int, fleet: Int, night: Night) 
   ranked = choices.filter_map(stocks => {
     var riders = 0, collected = 0, dropped = 0
     for at, stock in stocks {
+      is_full = stock == curves[at].size - 1
+      if stock < night.at_least and not is_full { return none }
       riders += curves[at][stock]
       collected += max(night.counts[at] - stock, 0)
       dropped += max(stock - night.counts[at], 0)
@@ -24,7 +26,7 @@ fn best_by_trying(curves: [List<Int>], mornings: Int, fleet: Int, night: Night) 
     some((cost, made, stocks.sum(), stocks.map(stock => -stock)))
   })
 
-  (_, _, _, negated) = ranked.min() else panic("doing nothing is always allowed")
+  (_, _, _, negated) = try ranked.min()
   negated.map(stock => -stock)
 }
 
@@ -42,9 +44,17 @@ fn expect_best_work(stations: [Station], curves: [List<Int>], mornings: Int, dra
   }
 
   plan = Plan(City { stations }, night.counts.sum() + drawn.in_depot)
-  work = Work(plan, night)
-  expect work.stocks == best_by_trying(curves, mornings, plan.fleet, night)
-  expect work.stocks.sum() + work.depot == plan.fleet
+  for at_least in 0..=5 {
+    terms = Night { ..night, at_least }
+    if best_by_trying(curves, mornings, plan.fleet, terms) is some(best) {
+      work = Work(plan, terms)
+      expect work.stocks == best
+      expect work.stocks.sum() + work.depot == plan.fleet
+    } else {
+      expect at_least > 0
+      expect Work(plan, terms) fails _
+    }
+  }
 
   unlimited = Work(plan, Night { counts: night.counts })
   expect List.filled_by(4, at => curves[at][unlimited.stocks[at]]).sum()
@@ -93,4 +103,15 @@ test "a saving is compared exactly with a move's worth" {
   expect Work(plan, Night { counts: [0, 0], worth: 0.749999999999999999 }).stocks == [1, 1]
   expect Work(plan, Night { counts: [0, 0], worth: 0.75 }).stocks == [0, 1]
   expect Work(plan, Night { counts: [0, 0], worth: 0.750000000000000001 }).stocks == [0, 0]
+}
+
+test "a shortage says what's needed, and just that much is enough" {
+  idle: List<Period> = [Period { rentals: 0, returns: 0, quiet: 1 }]
+  city = City { stations: [0, 1, 9, 9].map(docks => Station { name: "Sol", docks, periods: idle }) }
+  night = Night { counts: [0, 0, 5, 1], most_moves: 2, at_least: 3 }
+  expect Work(Plan(city, 6), night) fails :bikes(7)
+
+  plan = Plan(city, 7)
+  expect Work(plan, night) fails :moves(3, 2)
+  expect Work(plan, Night { ..night, most_moves: 3 }).stocks == [0, 1, 3, 3]
 }
