@@ -1,4 +1,5 @@
-// bikes-at-dawn --fleet BIKES [--brief] [--tonight FILE [--moves N] [--worth W]] STATIONS CHANCES
+// bikes-at-dawn --fleet BIKES [--brief] [--tonight FILE [--moves N] [--worth W] [--at-least N]]
+//   STATIONS CHANCES
 import big { Integer }
 import cli
 import io
@@ -8,22 +9,25 @@ import ./figures
 import ./plan { City, Plan }
 import ./report
 import ./sheet { Mistake }
+import ./station { max_docks }
 import ./work { Night, Shortage, Work }
 
 // Prints the riders who can be expected to find no bike or no free dock, for every starting stock
 // at each station, and the best division of the fleet. With --tonight, it also prints the bikes to
 // collect and drop.
 data Options {
-  stations: cli.File,  // a CSV file with the columns station and working_docks
-  chances: cli.File,   // a CSV file with the columns station, time, rental and return
-  fleet: Size,         // the bikes that are available
-  brief: Bool,         // print the division without the curves
-  tonight: cli.File?,  // a CSV file with the columns station and bikes, as they stand now
-  moves: MoveLimit?,   // the most moves that the crew can make tonight (no limit if not given)
-  worth: Worth?,       // the riders that a move has to save, from 0 to 1 (0 if not given)
+  stations: cli.File,      // a CSV file with the columns station and working_docks
+  chances: cli.File,       // a CSV file with the columns station, time, rental and return
+  fleet: Size,             // the bikes that are available
+  brief: Bool,             // print the division without the curves
+  tonight: cli.File?,      // a CSV file with the columns station and bikes, as they stand now
+  moves: WholeNumber?,     // the most moves that the crew can make tonight (no limit if not given)
+  worth: Worth?,           // the riders that a move has to save, from 0 to 1 (0 if not given)
+  at_least: WholeNumber?,  // the bikes to leave at every station, if they fit (0 if not given)
 }
   where tonight is not none or (moves is none and worth is none),
-    "--moves and --worth need --tonight"
+    "--moves and --worth need --tonight",
+    tonight is not none or at_least is none, "--at-least needs --tonight"
 
 Options is cli.Cli {
   stations as "STATIONS",
@@ -31,10 +35,11 @@ Options is cli.Cli {
   fleet as "--fleet BIKES",
   tonight as "--tonight FILE",
   moves as "--moves N",
-  worth as "--worth W"
+  worth as "--worth W",
+  at_least as "--at-least N"
 }
 
-type MoveLimit = Integer where not it.negative, "must be at least 0"
+type WholeNumber = Integer where not it.negative, "must be at least 0"
 
 data Worth { riders: Chance }
 
@@ -132,9 +137,20 @@ fn Options.night(self, take counts: List<Int>) -> Night {
     result.most_moves is none
   }
 
+  claim result.at_least
+    == if @at_least is some(given) { min(given.value(), max_docks + 1) } else { 0 }
+
   // No bike is moved twice, so a limit that's larger than any fleet is the same as none.
   most_moves = if @moves?.to_int() is some(most) { Size.of(most) } else { none }
-  Night { counts, most_moves, worth: @worth?.riders else 0 }
+
+  // All numbers that are too large for any station mean the same.
+  at_least = if @at_least is some(given) {
+    min(given.to_int() else Int.max_value(), max_docks + 1)
+  } else {
+    0
+  }
+
+  Night { counts, most_moves, worth: @worth?.riders else 0, at_least }
 }
 
 fn run(options: Options) {

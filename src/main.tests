@@ -309,7 +309,8 @@ fn plan_and_work(town: Town, options: Str, work: Str) -> CommandResult {
 }
 
 test "with no limit, the work reaches the recommended division" with scenarios {
-  limit = each("", "--moves 4", "--moves +5", "--moves 99999999999999999999", "--worth 0")
+  limit =
+    each("", "--moves 4", "--moves +5", "--moves 99999999999999999999", "--worth 0", "--at-least 0")
   counts = "station,bikes\nLavapiés,0\nÓpera,3\nNuevos Ministerios,2\n"
   work = """
     Station             Now  Collect  Drop  Morning
@@ -459,7 +460,7 @@ test "a mistake in the chances is reported before one in the count" with scenari
   })
 }
 
-test "a bad limit or worth exits with 2" with scenarios {
+test "a bad limit, worth or minimum exits with 2" with scenarios {
   (option, value) = each(
     ("--moves", "-1"),
     ("--moves", "2.5"),
@@ -469,6 +470,10 @@ test "a bad limit or worth exits with 2" with scenarios {
     ("--worth", "1.0000000000000000001"),
     ("--worth", "nan"),
     ("--worth", ""),
+    ("--at-least", "-1"),
+    ("--at-least", "1.5"),
+    ("--at-least", "few"),
+    ("--at-least", ""),
   )
 
   with_tool(() => {
@@ -483,5 +488,136 @@ test "a limit or a worth needs a count, even if it's 0" with scenarios {
   with_tool(() => {
     expect run_command("--fleet 1 {option} s.csv c.csv")
       == refused(2, "--moves and --worth need --tonight (see --help)")
+  })
+}
+
+test "a minimum needs a count, even if it's 0" with scenarios {
+  with_tool(() => {
+    expect run_command("--fleet 1 --at-least {each(0, 1)} s.csv c.csv")
+      == refused(2, "--at-least needs --tonight (see --help)")
+  })
+}
+
+test "no station is collected down to less than the minimum" with scenarios {
+  counts = "station,bikes\nLavapiés,0\nÓpera,3\nNuevos Ministerios,2\n"
+  work = """
+    Station             Now  Collect  Drop  Morning
+    Lavapiés              0        0     4        4
+    Ópera                 3        2     0        1
+    Nuevos Ministerios    2        1     0        1
+
+    Moves: 4 (3 collected, 4 dropped)
+    Depot: 1 now, 0 in the morning
+    Disappointments: 6.0194 without the work, 2.2897 with it
+    """
+  with_tool(() => {
+    expect run_tonight(three_stations, counts, "--fleet 6 --brief --at-least 1")
+      == plan_and_work(three_stations, "--fleet 6 --brief", work)
+  })
+}
+
+test "a station is brought up to the minimum, even if no move is worth making" with scenarios {
+  counts = "station,bikes\nLavapiés,0\nÓpera,3\nNuevos Ministerios,2\n"
+  work = """
+    Station   Now  Collect  Drop  Morning
+    Lavapiés    0        0     2        2
+    Ópera       3        1     0        2
+
+    Moves: 2 (1 collected, 2 dropped)
+    Depot: 3 now, 2 in the morning
+    Disappointments: 6.0194 without the work, 4.0290 with it
+    """
+  with_tool(() => {
+    expect run_tonight(three_stations, counts, "--fleet 8 --brief --at-least 2 --worth 1")
+      == plan_and_work(three_stations, "--fleet 8 --brief", work)
+  })
+}
+
+test "the moves for the minimum count toward the limit" with scenarios {
+  counts = "station,bikes\nLavapiés,1\nÓpera,4\nNuevos Ministerios,0\n"
+  work = """
+    Station             Now  Collect  Drop  Morning
+    Lavapiés              1        0     2        3
+    Ópera                 4        2     0        2
+    Nuevos Ministerios    0        0     1        1
+
+    Moves: 3 (2 collected, 3 dropped)
+    Depot: 1 now, 0 in the morning
+    Disappointments: 4.1267 without the work, 2.4564 with it
+    """
+  with_tool(() => {
+    expect run_tonight(three_stations, counts, "--fleet 6 --brief --at-least 1 --moves 3")
+      == plan_and_work(three_stations, "--fleet 6 --brief", work)
+  })
+}
+
+test "the minimum may disappoint more riders, and leaves the curves and the division alone"
+    with scenarios {
+  town = Town {
+    stations: "station,working_docks\nSol,2\nAtocha,2\n",
+    chances: """
+      station,time,rental,return
+      Sol,08:00,0.5,0
+      Sol,08:01,0.5,0
+      Atocha,08:00,0,0.5
+      Atocha,08:01,0,0.5
+      """,
+  }
+
+  counts = "station,bikes\nSol,2\nAtocha,0\n"
+  work = """
+    Station  Now  Collect  Drop  Morning
+    Atocha     0        0     1        1
+
+    Moves: 1 (0 collected, 1 dropped)
+    Depot: 1 now, 0 in the morning
+    Disappointments: 0.0000 without the work, 0.2500 with it
+    """
+  with_tool(() => {
+    expect run_tonight(town, counts, "--fleet 3 --at-least 1")
+      == plan_and_work(town, "--fleet 3", work)
+  })
+}
+
+test "an idle bike makes up the minimum before the depot's, from the last-listed station"
+    with scenarios {
+  town = Town {
+    stations: "station,working_docks\nSol,3\nRetiro,3\nAtocha,3\nÓpera,2\n",
+    chances: """
+      station,time,rental,return
+      Sol,08:00,0,0
+      Retiro,08:00,0,0
+      Atocha,08:00,0,0
+      Ópera,08:00,0,0
+      """,
+  }
+
+  counts = "station,bikes\nSol,2\nRetiro,0\nAtocha,2\nÓpera,1\n"
+  work = """
+    Station  Now  Collect  Drop  Morning
+    Retiro     0        0     1        1
+    Atocha     2        1     0        1
+
+    Moves: 1 (1 collected, 1 dropped)
+    Depot: 2 now, 2 in the morning
+    Disappointments: 0.0000 without the work, 0.0000 with it
+    """
+  with_tool(() => {
+    expect run_tonight(town, counts, "--fleet 7 --brief --at-least 1")
+      == plan_and_work(town, "--fleet 7 --brief", work)
+  })
+}
+
+test "with too few bikes or moves for the minimum, no plan is printed" with scenarios {
+  too_few_bikes = "the bikes for --at-least add up to 4, but the fleet is only 3"
+  (options, message) = each(
+    ("--fleet 3", too_few_bikes),
+    ("--fleet 3 --moves 0", too_few_bikes),
+    ("--fleet 4 --moves 2", "the moves for --at-least add up to 3, but --moves is only 2"),
+  )
+
+  with_tool(() => {
+    expect run_tonight(two_stations, "station,bikes\nSol,1\nAtocha,0\n", "{options} --at-least 2")
+      == refused(1, message)
   })
 }
