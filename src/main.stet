@@ -183,6 +183,15 @@ fn run(options: Options) {
   }
 
   print_plan(plan, work, options.brief)
+  if work is some(chosen) { warn_of_small_stations(chosen) }
+}
+
+// The crew's list has no place to say that a station was left with fewer bikes than were asked for.
+fn warn_of_small_stations(work: Work) {
+  count = work.plan.city.stations.count(each => each.docks < work.night.at_least)
+  if count == 0 { return }
+  stations = count.with_noun("station is", "stations are")
+  io.print_error("bikes-at-dawn: {stations} left full, with too few working docks for --at-least")
 }
 
 fn print_plan(plan: Plan, work: Work?, is_brief: Bool) {

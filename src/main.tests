@@ -621,3 +621,37 @@ test "with too few bikes or moves for the minimum, no plan is printed" with scen
       == refused(1, message)
   })
 }
+
+test "a station with too few docks for the minimum is left full, with a warning" with scenarios {
+  from_prado = """
+    Prado      2        1     0        1
+
+    Moves: 1 (1 collected, 1 dropped)
+    Depot: 1 now, 1 in the morning
+    """
+  from_depot = "\nMoves: 1 (0 collected, 1 dropped)\nDepot: 1 now, 0 in the morning"
+  (at_least, source, stations) = each(
+    ("1", from_prado, "1 station is"),
+    ("2", from_depot, "2 stations are"),
+    ("3", from_depot, "4 stations are"),
+    ("99999999999999999999", from_depot, "4 stations are"),
+  )
+
+  town = Town {
+    ..two_idle_stations,
+    stations: "station,working_docks\nSol,0\nColón,1\nRetiro,2\nPrado,2\n",
+  }
+
+  counts = "station,bikes\nSol,0\nColón,0\nRetiro,2\nPrado,2\n"
+  work = """
+    Station  Now  Collect  Drop  Morning
+    Colón      0        0     1        1
+    {source}
+    Disappointments: 1.0000 without the work, 0.5000 with it
+    """
+  stderr = "bikes-at-dawn: {stations} left full, with too few working docks for --at-least\n"
+  with_tool(() => {
+    expect run_tonight(town, counts, "--fleet 5 --brief --worth 1 --at-least {at_least}")
+      == CommandResult { ..plan_and_work(town, "--fleet 5 --brief", work), stderr }
+  })
+}
