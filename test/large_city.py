@@ -5,13 +5,15 @@ import random
 import re
 import subprocess
 from collections import namedtuple
+from functools import lru_cache
 
-STATIONS, MINUTES, FLEET, MOST_DOCKS, MOVES = 600, 360, 5000, 1000, 1000
+STATIONS, MINUTES, FLEET, MOST_DOCKS, MOVES, AT_LEAST = 600, 360, 5000, 1000, 1000, 3
 ROUNDING = 0.00005 + 1e-9  # Half of the last place printed, and the error of the floats here.
 
 Station = namedtuple("Station", "name docks chances")
 
 
+@lru_cache(maxsize=None)
 def follow(docks, start, chances):
     """Follows the chance of each stock forward in time, where the program works backward."""
     stocks = [float(stock == start) for stock in range(docks + 1)]
@@ -34,13 +36,13 @@ def random_station(rng, number):
         for _ in range(MINUTES)
     ]
     street = rng.choice(["Sol", "Ópera", "Plaza de España"])
-    return Station(f"{street} {number}", rng.randrange(46), chances)
+    return Station(f"{street} {number}", rng.randrange(46), tuple(chances))
 
 
 def unrounded(rng, station):
     """Gives it chances as a script writes them, many with an exponent or over 18 places."""
     chances = [tuple(chance * rng.random() for chance in pair) for pair in station.chances]
-    return station._replace(chances=chances)
+    return station._replace(chances=tuple(chances))
 
 
 def write_files(rng, city):
@@ -175,24 +177,34 @@ def check_nights(rng, city, plan):
     with open("tonight.csv", "w", encoding="utf-8") as file:
         file.writelines(["station,bikes\n"] + rows)
 
-    *tables, division, _ = plan.split("\n\n")
+    *_, division, _ = plan.split("\n\n")
     _, moves, riders = check_work(city, counts, plan)
     assert moves > MOVES and riders == cells(division.splitlines()[-1])[-1]
 
-    stocks, moves, _ = check_work(city, counts, plan, "--moves", str(MOVES), "--worth", "0.05")
-    assert moves == MOVES
+    check_limited_night(city, counts, plan, [0] * STATIONS)
+    minimums = [min(AT_LEAST, station.docks) for station in city]
+    assert any(now < minimum for now, minimum in zip(counts, minimums))
+    check_limited_night(city, counts, plan, minimums, "--at-least", str(AT_LEAST))
 
-    # No bike that's dropped would save more elsewhere, and none that's left is missed less than
-    # one that's collected. The depot gains and loses nothing.
+
+def check_limited_night(city, counts, plan, minimums, *options):
+    terms = ["--moves", str(MOVES), "--worth", "0.05", *options]
+    stocks, moves, _ = check_work(city, counts, plan, *terms)
+    assert moves == MOVES
+    assert all(stock >= minimum for stock, minimum in zip(stocks, minimums))
+
+    # Above the minimums, no bike that's dropped would save more elsewhere, and none that's left is
+    # missed less than one that's collected. The depot gains and loses nothing.
+    tables = plan.split("\n\n")[:STATIONS]
     dropped, collected, gains = [], [], [0]
     losses = [0] if sum(stocks) < FLEET else []
-    for table, now, stock in zip(tables, counts, stocks):
+    for table, now, stock, minimum in zip(tables, counts, stocks, minimums):
         totals = [float(cells(line)[3]) for line in table.splitlines()[2:]]
         savings = [fewer - more for fewer, more in zip(totals, totals[1:])]
-        dropped += savings[now:stock]
+        dropped += savings[max(now, minimum) : stock]
         collected += savings[stock:now]
         gains += savings[stock:]
-        losses += savings[:stock]
+        losses += savings[minimum:stock]
 
     assert max(gains) - min(dropped) <= 4 * ROUNDING, "another drop would be better"
     assert max(collected) - min(losses) <= 4 * ROUNDING, "another bike would be missed less"
