@@ -91,7 +91,8 @@ pub fn rebalance(places: [Place], now: [Int], most_moves: Int?, worth: Integer) 
   var losses = List.filled_by(places.size, at => places[at].saving_above(stocks[at] - 1))
 
   // The latest move's gain and loss, and a price at which no other move would pay.
-  spec var high = steepest(places, now, places.size), low = -high - worth.value() - 1, price = 0
+  spec var low = greatest_loss(places, now, stocks, places.size), price = 0
+  spec var high = max(steepest(places, stocks, places.size), low + worth.value() + 1)
   while moves != most_moves {
     invariant fits(places, stocks) and stocks.sum() == now.sum()
     invariant moves == taken(now, stocks) and if most_moves is some(most) { moves <= most }
@@ -137,11 +138,22 @@ pub fn rebalance(places: [Place], now: [Int], most_moves: Int?, worth: Integer) 
 fn top_up(places: [Place], now: [Int]) -> (List<Int>, Int) {
   proved require can_top_up(places, now), every place in places { place.is_convex() }
 
+  claim fits(places, result.0) and result.0.sum() == now.sum()
+  claim result.1 == lacking(places, now) and result.1 == taken(now, result.0)
+  claim is_topped_up(places, now, result.0)
+
   var stocks = List.filled_by(places.size, at => max(now[at], places[at].minimum()))
   var losses = List.filled_by(places.size, at => places[at].saving_above(stocks[at] - 1))
   moves = stocks.sum() - now.sum()
-  for _ in 0..moves {
+  proof raising_adds_what_lacks(places, now, stocks, places.size)
+  for made in 0..moves {
+    invariant fits(places, stocks) and stocks.sum() == now.sum() + moves - made
+    invariant taken(now, stocks) == made
+    invariant are_savings_above(losses, places, stocks, -1)
+    invariant is_topped_up(places, now, stocks)
+
     (from, _) = last_smallest(losses) else panic("there are bikes enough for the minimums")
+    proof least_loss_keeps_order(places, now, stocks, from)
     stocks[from] -= 1
     losses[from] = places[from].saving_above(stocks[from] - 1)
   }

@@ -90,8 +90,9 @@ pub fn Work.new(plan: Plan, take night: Night) -> Work {
   }
 
   minimums = plan.city.stations.map(station => night.minimum(station))
-  if minimums.sum() > plan.fleet { fail Shortage.bikes(minimums.sum()) }
   lacking = List.filled_by(minimums.size, at => max(minimums[at] - night.counts[at], 0)).sum()
+  proof minimums_are_needed(plan, night, minimums, lacking)
+  if minimums.sum() > plan.fleet { fail Shortage.bikes(minimums.sum()) }
   if night.most_moves is some(most) and lacking > most { fail Shortage.moves(lacking, most) }
 
   // Ties favor the earlier place, so with the depot first, they leave the fewest bikes at stations.
@@ -102,7 +103,7 @@ pub fn Work.new(plan: Plan, take night: Night) -> Work {
   now = [plan.fleet - night.counts.sum()] + night.counts
   worth = plan.curves[0].mornings.mul_int(night.worth.units)
   proof places_are_convex(places, plan.city)
-  proof places_stand_for_city(places, plan.city, night, now, now)
+  proof needs_agree(places, now, minimums, night.counts, minimums.size)
   morning = moves.rebalance(places, now, night.most_moves, worth)
   proof best_for_places_is_best(places, plan, night, now, worth, morning)
   Work { plan, night, stocks: morning[1..], depot: morning[0] }

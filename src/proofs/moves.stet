@@ -25,7 +25,7 @@ spec fn Place.stops_at(self, now: Int, stock: Int, high: Int, low: Int) -> Bool 
   (if @can_hold(stock + 1) {
     @saving(stock) <= if stock < now { low } else { high }
   })
-    and if stock > 0 {
+    and if stock > @minimum() {
       @saving(stock - 1) >= if stock > now { high } else { low }
     }
 }
@@ -55,6 +55,63 @@ proof fn savings_diminish(place: Place, stock: Int) {
   }
 }
 
+// No place has been given more than it lacked, and no bike that could still be taken is missed less
+// than one that was.
+spec fn is_topped_up(places: [Place], now: [Int], stocks: [Int]) -> Bool {
+  now.size == places.size
+    and stocks.size == places.size
+    and (every i in 0..places.size { stocks[i] <= max(now[i], places[i].minimum()) })
+    and every i in 0..places.size {
+      if stocks[i] < now[i] {
+        no_loss_is_below(places, stocks, places[i].saving(stocks[i]))
+      }
+    }
+}
+
+spec fn no_loss_is_below(places: [Place], stocks: [Int], low: Int) -> Bool {
+  stocks.size == places.size and every i in 0..places.size {
+    if stocks[i] > places[i].minimum() { places[i].saving(stocks[i] - 1) >= low }
+  }
+}
+
+// The most that's lost by a bike that has been taken from the first `count` places. If none has
+// been, it's no more than any would lose.
+spec fn greatest_loss(places: [Place], now: [Int], stocks: [Int], count: Int) -> Int {
+  require 0 <= count <= places.size, is_topped_up(places, now, stocks)
+  claim every i in 0..count {
+    if stocks[i] < now[i] { places[i].saving(stocks[i]) <= result }
+  }
+
+  claim no_loss_is_below(places, stocks, result)
+
+  if count == 0 { return -steepest(places, stocks, places.size) }
+  at = count - 1
+  earlier = greatest_loss(places, now, stocks, at)
+  if stocks[at] < now[at] { max(earlier, places[at].saving(stocks[at])) } else { earlier }
+}
+
+proof fn raising_adds_what_lacks(places: [Place], now: [Int], raised: [Int], count: Int) {
+  require now.size == places.size, raised.size == places.size, 0 <= count <= places.size
+  require every i in 0..places.size { raised[i] == max(now[i], places[i].minimum()) }
+  claim raised[..count].sum()
+    == now[..count].sum() + range_list(0, count).sum(i => max(places[i].minimum() - now[i], 0))
+
+  if count > 0 { raising_adds_what_lacks(places, now, raised, count - 1) }
+}
+
+proof fn least_loss_keeps_order(places: [Place], now: [Int], stocks: [Int], from: Int) {
+  require fits(places, stocks), every place in places { place.is_convex() }
+  require is_topped_up(places, now, stocks)
+  require 0 <= from < places.size, stocks[from] > places[from].minimum()
+  require no_loss_is_below(places, stocks, places[from].saving(stocks[from] - 1))
+
+  spec after = stocks.with_item_at(from, stocks[from] - 1)
+  claim is_topped_up(places, now, after)
+  claim taken(now, after) == taken(now, stocks) + 1
+
+  savings_diminish(places[from], stocks[from] - 1)
+}
+
 // The best move never undoes an earlier one, and its own gain and loss are the new prices.
 proof fn best_move_keeps_prices(
   places: [Place],
@@ -65,10 +122,10 @@ proof fn best_move_keeps_prices(
   from: Int,
   to: Int,
 ) {
-  require fits(places, now), fits(places, stocks), every place in places { place.is_convex() }
+  require fits(places, stocks), every place in places { place.is_convex() }
   require all_stop_at(places, now, stocks, high, low), high >= low
   require 0 <= from < places.size, 0 <= to < places.size
-  require stocks[from] > 0, places[to].can_hold(stocks[to] + 1)
+  require stocks[from] > places[from].minimum(), places[to].can_hold(stocks[to] + 1)
 
   spec gain = places[to].saving(stocks[to])
   spec loss = places[from].saving(stocks[from] - 1)
@@ -76,7 +133,7 @@ proof fn best_move_keeps_prices(
   require gain > loss
   require every i in 0..places.size {
     (if places[i].can_hold(stocks[i] + 1) { places[i].saving(stocks[i]) <= gain })
-      and if stocks[i] > 0 { places[i].saving(stocks[i] - 1) >= loss }
+      and if stocks[i] > places[i].minimum() { places[i].saving(stocks[i] - 1) >= loss }
   }
 
   spec between = stocks.with_item_at(from, stocks[from] - 1)

@@ -15,6 +15,43 @@ spec fn are_places_of(places: [Place], city: City) -> Bool {
     and every i, station in city.stations { stands_for(places[i + 1], station) }
 }
 
+spec fn have_minimums_of(places: [Place], city: City, night: Night) -> Bool {
+  places.size == city.stations.size + 1 and every i, station in city.stations {
+    places[i + 1].minimum() == min(night.at_least, station.docks)
+  }
+}
+
+// Any morning that leaves enough needs the minimums' bikes, and a drop for each one that's lacking.
+proof fn minimums_are_needed(plan: Plan, night: Night, minimums: [Size], lacking: Int) {
+  require plan.city.can_hold(night.counts), minimums.size == plan.city.stations.size
+  require every i, station in plan.city.stations {
+    minimums[i] == min(night.at_least, station.docks)
+  }
+
+  require lacking == range_list(0, minimums.size).sum(i => max(minimums[i] - night.counts[i], 0))
+  claim every other: List<Int> {
+    if night.can_reach(plan, other) {
+      minimums.sum() <= other.sum() and lacking <= night.dropped(other)
+    }
+  } by {
+    if night.can_reach(plan, other) {
+      prove every i in 0..minimums.size { minimums[i] <= other[i] }
+    }
+  }
+}
+
+// The depot has no minimum, so the places need what the first `count` stations do.
+proof fn needs_agree(places: [Place], now: [Int], minimums: [Size], counts: [Int], count: Int) {
+  require places.size == minimums.size + 1, now.size == places.size, now[1..] == counts
+  require places[0] is :depot, now[0] >= 0, 0 <= count <= minimums.size
+  require every i in 0..minimums.size { places[i + 1].minimum() == minimums[i] }
+  claim range_list(0, count + 1).sum(i => places[i].minimum()) == minimums[..count].sum()
+  claim range_list(0, count + 1).sum(i => max(places[i].minimum() - now[i], 0))
+    == range_list(0, count).sum(i => max(minimums[i] - counts[i], 0))
+
+  if count > 0 { needs_agree(places, now, minimums, counts, count - 1) }
+}
+
 proof fn place_is_convex(place: Place, station: Station) {
   require stands_for(place, station)
   claim place.is_convex()
@@ -63,10 +100,13 @@ proof fn bikes_are_kept(night: Night, stocks: [Int]) {
 
 // `now` and `held` have the depot's bikes, and then the stations'.
 proof fn places_stand_for_city(places: [Place], city: City, night: Night, now: [Int], held: [Int]) {
-  require are_places_of(places, city), held.size == places.size
+  require are_places_of(places, city),
+    have_minimums_of(places, city, night),
+    held.size == places.size
   require now.size == places.size, now[1..] == night.counts, held.sum() == now.sum()
   claim held.sum() == held[0] + held[1..].sum()
-  claim moves.fits(places, held) == (held[0] >= 0 and city.can_hold(held[1..]))
+  claim moves.fits(places, held)
+    == (held[0] >= 0 and city.can_hold(held[1..]) and night.leaves_enough(city, held[1..]))
   claim if moves.fits(places, held) {
     moves.total_cost(places, held) == city.disappointments(held[1..]) * certain
       and moves.taken(now, held) == night.moves_to(held[1..])
@@ -87,6 +127,7 @@ proof fn best_for_places_is_best(
   morning: [Int],
 ) {
   require are_places_of(places, plan.city), plan.city.stations.size > 0
+  require have_minimums_of(places, plan.city, night)
   require now.size == places.size, now[1..] == night.counts, now.sum() == plan.fleet
   require places.size <= 1 << 48  // So a stock for each place fits in a list.
   require worth.value() == morning_count(plan.city.stations[0].periods) * night.worth.units
