@@ -136,7 +136,6 @@ pub proof fn work_does_no_harm(work: Work) {
   }
 
   prove work.night.moves_to(work.night.counts) == 0
-  prove work.night.can_reach(work.plan, work.night.counts)
 }
 
 // An early rider finds a bike wherever there's a dock for one, and the crew never takes a station

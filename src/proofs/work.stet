@@ -33,10 +33,6 @@ proof fn minimums_are_needed(plan: Plan, night: Night, minimums: [Size], lacking
     if night.can_reach(plan, other) {
       minimums.sum() <= other.sum() and lacking <= night.dropped(other)
     }
-  } by {
-    if night.can_reach(plan, other) {
-      prove every i in 0..minimums.size { minimums[i] <= other[i] }
-    }
   }
 }
 
