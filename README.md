@@ -28,7 +28,7 @@ It prints a curve like this for each station, and then the division. `--brief` l
 
 A bike that wouldn't help anywhere stays in the depot.
 
-It exits with 1 for a mistake in the figures, 2 for a wrong option or an unreadable file, 3 if the plan couldn't be written, 102 if memory ran out, and 141 if its reader stopped early, as `head` does.
+It exits with 1 for a mistake in the figures or too few bikes or moves for `--at-least`, 2 for a wrong option or an unreadable file, 3 if the plan couldn't be written, 102 if memory ran out, and 141 if its reader stopped early, as `head` does.
 
 ## Tonight's work
 
@@ -54,8 +54,32 @@ A move carries one bike from a station or the depot to another station or the de
 
 - `--moves N` allows at most N moves. Without it there's no limit.
 - `--worth W` is the riders that a move must save to be worth making. It's written as a chance is, from 0 to 1, and is 0 if not given. A move that saves exactly W isn't made.
+- `--at-least N` leaves at least N bikes at every station, as below. It's a whole number, and is 0 if not given.
 
-Both need `--tonight`. The work that's chosen has the least expected disappointments plus W for each move. A tie goes to the fewest moves, then to the fewest bikes at stations, and then to the most bikes at the first-listed station, at the second, and so on. So a bike that does no harm stays where it stands unless it's wanted elsewhere, and then it's used before one from the depot.
+All three need `--tonight`. Of the work that they allow, the one that's chosen has the least expected disappointments plus W for each move. A tie goes to the fewest moves, then to the fewest bikes at stations, and then to the most bikes at the first-listed station, at the second, and so on. So a bike that does no harm stays where it stands unless it's wanted elsewhere, and then it's used before one from the depot.
+
+### A few bikes at every station
+
+The work above empties Nuevos Ministerios, since it fills up later, and an early rider there finds nothing. To stop that:
+
+    out/bikes-at-dawn --fleet 6 --tonight example/tonight.csv --at-least 1 example/stations.csv example/chances.csv
+
+The curves and the division stay as they are, so the division may still show fewer than N. The work becomes:
+
+    Tonight's work
+    Station             Now  Collect  Drop  Morning
+    Lavapiés              0        0     4        4
+    Ópera                 3        2     0        1
+    Nuevos Ministerios    2        1     0        1
+
+    Moves: 4 (3 collected, 4 dropped)
+    Depot: 1 now, 0 in the morning
+    Disappointments: 6.0194 without the work, 2.2897 with it
+
+No station is collected down to fewer than N. One that has fewer is brought up, even if that saves no more than `--worth` or disappoints more riders, so the figure with the work may be higher than the one without it. The bikes come from wherever they're missed least, and their moves count toward `--moves`.
+
+- **A station with fewer than N working docks is left full,** and a line on standard error says how many there are.
+- **If the fleet or `--moves` is too small, no plan is printed.** The message says how many bikes or moves are needed.
 
 ## The files
 
@@ -114,13 +138,15 @@ The arithmetic is exact, so the time grows with the docks, with the decimal plac
 - Each curve is exactly the expected riders who find no bike and no free dock, as `turned_away` in src/curve.stet defines them.
 - Moving one bike between stations never improves the division. Nor does any other division of the fleet, and any that sends fewer bikes out is worse.
 
-**Tonight's work,** for any count, limit and worth (see `Work` in src/work.stet):
+**Tonight's work,** for any count, limit, worth and `--at-least` (see `Work` in src/work.stet):
 
 - It needs no more moves than allowed, and leaves each station between zero and its working docks.
 - The morning's stations and depot add up to the fleet, and the depot never ends below zero.
-- No other work within the allowed moves does better, counting the worth of each move, and any with fewer moves does worse.
-- With no limit and a worth of 0, it disappoints exactly as few riders as the recommended division.
-- If there's anything to move, fewer riders are disappointed than if the crew did nothing.
+- Every station is left with enough: at least N bikes, or full if it has fewer than N working docks. None is collected down to fewer than N.
+- It's refused only if no work within the fleet and the allowed moves could leave enough at every station.
+- No other work that leaves enough within the allowed moves does better, counting the worth of each move, and any with fewer moves does worse.
+- With no limit and a worth of 0, it disappoints exactly as few riders as the recommended division, if that has enough at every station. It always has without `--at-least`.
+- If every station already has enough, and there's anything to move, fewer riders are disappointed than if the crew did nothing.
 
 **Printing** (src/report.stet and src/main.stet). These proofs stop at the cells that are handed to the library's `unicode.format_table`. How it lines them up is only tested.
 
@@ -129,7 +155,7 @@ The arithmetic is exact, so the time grows with the docks, with the decimal plac
 - A curve has a row for each stock with that stock's disappointments, and just the planned one is marked.
 - The crew's list has a row for just the stations whose stock changes, in order, with the count, the bikes to collect or to drop, and the morning's stock. The lines below it have that work's moves, its depot, and all stations' disappointments without it and with it.
 - Each figure is the exact one rounded to four decimal places, with a half going up.
-- Once its options are read, the command exits with 0 only if it printed just these tables, once, for the city and the count that were read, and the fleet, limit and worth in those options. The work is printed just if `--tonight` was given. `--brief` leaves out the curves. If the figures are refused, no plan is printed.
+- Once its options are read, the command exits with 0 only if it printed just these tables, once, for the city and the count that were read, and the fleet, limit, worth and `--at-least` in those options. The work is printed just if `--tonight` was given. `--brief` leaves out the curves. If the figures are refused, no plan is printed.
 
 ## What's only tested
 
@@ -138,9 +164,9 @@ The arithmetic is exact, so the time grows with the docks, with the decimal plac
 - Dropping the spaces around a cell, and which names match: case and outer spaces don't count, and accents do.
 - That a valid header or row is accepted, and that a chance outside 0 to 1 gets a message. Generated cities are read from shuffled rows, and again with a row lost or repeated.
 - That a valid count file is accepted, and that one with a repeated station is refused.
-- Reading the options and the files, the words of each refusal, and which exit code each failure gets.
-- Lining up the tables, each curve's title, and who wins a tie, apart from the rules on the fewest bikes out in the division and the fewest moves in the work. The work is compared with trying every morning in generated cities of four stations, with all three rules for ties.
-- That `turned_away` means what the spec does. Curves are compared with playing out every possible morning at small stations. test/large_city.py, which needs Python 3, gives the built program 600 stations in shuffled rows, first with chances to four places, and then with unrounded ones and a station of 1000 docks. It checks every cell of the division, and up to two stocks on each curve, against a separate model. For the first city it also checks two nights' work, one of them limited to 1,000 moves.
+- Reading the options and the files, the words and numbers of each refusal, the warning about stations with too few docks, and which exit code each failure gets.
+- Lining up the tables, each curve's title, and who wins a tie, apart from the rules on the fewest bikes out in the division and the fewest moves in the work. The work is compared with trying every morning in generated cities of four stations, with all three rules for ties, and each `--at-least` from 0 to 5.
+- That `turned_away` means what the spec does. Curves are compared with playing out every possible morning at small stations. test/large_city.py, which needs Python 3, gives the built program 600 stations in shuffled rows, first with chances to four places, and then with unrounded ones and a station of 1000 docks. It checks every cell of the division, and up to two stocks on each curve, against a separate model. For the first city it also checks three nights' work: with no limit, with 1,000 moves, and with 1,000 moves and `--at-least 3`.
 
 ## What's checked at run time
 
