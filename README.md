@@ -118,35 +118,40 @@ The arithmetic is exact, so the time grows with the docks, with the decimal plac
 
 ## What's proved
 
-**Reading** (src/sheet.stet, src/chances.stet, src/figures.stet and src/timetable.stet). These proofs start from a file's rows and the values in their cells. Finding those in its text is only tested.
+The proofs are about the plans that are printed, and about the single checks below. That the command as a whole never refuses a run that it should plan is only tested.
+
+**Reading** (src/sheet.stet, src/chances.stet, src/figures.stet and src/timetable.stet). These proofs start from a file's rows and cells. Finding those in its text, choosing the columns to read, turning a cell into a chance or a time, and deciding which names match are only tested.
 
 - No row of figures that's accepted has a line break in any of its cells.
-- A column's value comes from the cell under its name, and is missing just if that cell is blank or there's no such column.
-- A count of docks is accepted just if it's a whole number from 0 to 1000.
-- A number with no digits to drop, and an exponent of at most three digits, becomes exactly that chance if it's from 0 to 1. Getting the number from its cell, decimal comma included, and reading longer ones are only tested.
+- A header is refused if it lacks a column that's needed, or has one twice that's read.
+- Each value comes from the cell under its column's name. A blank cell is never taken for a value, and a filled one is never taken for a blank.
+- Any whole number of docks from 0 to 1000 is accepted, and nothing else is.
+- One step of reading a chance is proved: a number from 0 to 1 is kept exactly, if it has a decimal point rather than a comma, at most 18 places, and at most three digits in any exponent.
 - Each row of the stations file makes one station, in order, with its name and docks. No two stations have names that match.
 - Each row of chances goes to the station that it names. Whatever the order of the rows, a station gets one period for each time, from the earliest, with exactly its own row's chances.
-- Two rows for one station and time are refused. So is a station with no row for a time that another has, a `nothing` that doesn't make the chances add up to between 0.999 and 1.001, and a header that lacks a column that's asked for, or has it twice.
-- A row's chances, once they're read, are accepted just if rental and return are together at most 1, and any `nothing` brings them to between 0.999 and 1.001. A period is made from rental and return alone.
-- Once the rows of chances have all been read, they're accepted unless there are none or one is missing.
-- A count of bikes is accepted just if it's a whole number from 0 to its station's docks. If tonight's file is accepted, every station has a row, every row gives the count of the station that it names, and the counts add up to no more than the fleet.
+- A row's chances are refused if rental and return add up to more than 1, or if `nothing` is given and the three don't add up to between 0.999 and 1.001. No other sum is refused, and `nothing` never changes the plan.
+- Two rows for one station and time are refused.
+- A file of chances is refused if it has no rows, or if a station has no row for a time that another has. Otherwise it's accepted if its header and each of its rows are.
+- Any whole number of bikes from 0 to its station's docks is accepted as a count, and nothing else is.
+- If tonight's file is accepted, every station has a row, each row gives the count of the station that it names, and the counts add up to no more than the fleet.
 
 **Planning,** for any city and any fleet (see `Plan` in src/plan.stet):
 
 - No station is given fewer than zero bikes or more than its working docks, and no rider takes it outside them.
 - Bikes assigned plus bikes left in the depot equal the fleet.
 - Each curve is exactly the expected riders who find no bike and no free dock, as `turned_away` in src/curve.stet defines them.
-- Moving one bike between stations never improves the division. Nor does any other division of the fleet, and any that sends fewer bikes out is worse.
+- Moving one bike between stations never improves the division.
+- No other division of the fleet disappoints fewer riders, and any that sends fewer bikes out disappoints more.
 
 **Tonight's work,** for any count, limit, worth and `--at-least` (see `Work` in src/work.stet):
 
 - It needs no more moves than allowed, and leaves each station between zero and its working docks.
 - The morning's stations and depot add up to the fleet, and the depot never ends below zero.
 - Every station is left with enough: at least N bikes, or full if it has fewer than N working docks. None is collected down to fewer than N.
-- It's refused only if no work within the fleet and the allowed moves could leave enough at every station.
+- A shortage of bikes or moves is reported only if no work could leave enough at every station.
 - No other work that leaves enough within the allowed moves does better, counting the worth of each move, and any with fewer moves does worse.
-- With no limit and a worth of 0, it disappoints exactly as few riders as the recommended division, if that has enough at every station. It always has without `--at-least`.
-- If every station already has enough, and there's anything to move, fewer riders are disappointed than if the crew did nothing.
+- With no limit and a worth of 0, it disappoints exactly as few riders as the recommended division, unless the division leaves some station short of `--at-least`.
+- If the crew is told to move anything, fewer riders are disappointed than if it did nothing, unless some station starts the night short of `--at-least`.
 
 **Printing** (src/report.stet and src/main.stet). These proofs stop at the cells that are handed to the library's `unicode.format_table`. How it lines them up is only tested.
 
@@ -155,7 +160,8 @@ The arithmetic is exact, so the time grows with the docks, with the decimal plac
 - A curve has a row for each stock with that stock's disappointments, and just the planned one is marked.
 - The crew's list has a row for just the stations whose stock changes, in order, with the count, the bikes to collect or to drop, and the morning's stock. The lines below it have that work's moves, its depot, and all stations' disappointments without it and with it.
 - Each figure is the exact one rounded to four decimal places, with a half going up.
-- Once its options are read, the command exits with 0 only if it printed just these tables, once, for the city and the count that were read, and the fleet, limit, worth and `--at-least` in those options. The work is printed just if `--tonight` was given. `--brief` leaves out the curves. If the figures are refused, no plan is printed.
+- The tables are for the files and the options that were read. The crew's list is printed with `--tonight` and never without it, and `--brief` leaves out the curves.
+- Apart from `--help`, the command exits with 0 only if it wrote these tables to standard output, once, and nothing else. If the figures are refused, no plan is printed.
 
 ## What's only tested
 
