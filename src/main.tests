@@ -247,6 +247,37 @@ test "chances that are out by more than a thousandth are refused by their line" 
   })
 }
 
+const one_dock = "station,working_docks\nSol,1\n"
+
+test "periods on both sides of midnight print no plan" with scenarios {
+  chances = "station,time,rental,return\nSol,23:59,0.9,0\nSol,00:00,0,0.9\n"
+  message = "the neighbouring periods at 00:00:00 and 23:59:00 start more than twelve hours apart, "
+    + "and periods can't run past midnight"
+  with_tool(() => {
+    expect run_on(one_dock, chances, "--fleet 1") == refused(1, "c.csv: {message}")
+  })
+}
+
+test "periods may fill the day, and be exactly twelve hours apart" with scenarios {
+  chances = "station,time,rental,return\nSol,23:59,0.2,0.1\nSol,00:00,0.9,0\nSol,12:00,0,0.9\n"
+  plan = """
+    Sol (1 working dock)
+    Bikes  No bike  No dock   Total
+        0   0.9200   0.0900  1.0100
+        1   0.0180   0.1810  0.1990  <- recommended
+
+    Recommended division
+    Station       Docks  Bikes  No bike  No dock   Total
+    Sol               1      1   0.0180   0.1810  0.1990
+    All stations      1      1   0.0180   0.1810  0.1990
+
+    Fleet of 1: 1 at stations, 0 in the depot
+    """
+  with_tool(() => {
+    expect run_on(one_dock, chances, "--fleet 1") == CommandResult { stdout: "{plan}\n" }
+  })
+}
+
 data Town { stations: Text, chances: Text }
 
 const three_stations = Town {
