@@ -5,7 +5,10 @@ import ./chances { Chances }
 import ./plan { City }
 import ./sheet { Mistake, Sheet }
 import ./station { Station }
-import ./timetable { Row, Timetable, are_filled_from, have_same_names_and_docks, is_complete }
+import ./timetable {
+  Row, Timetable, are_close_together, are_filled_from, are_in_real_order, have_same_names_and_docks,
+  is_complete,
+}
 
 // The stations as they were listed, with no periods yet. `positions` finds one by its name's key.
 pub type StationList { stations: List<Station> = [], positions: Map<Text, Size> = Map() }
@@ -61,9 +64,18 @@ pub fn read_chances(text: Str, listed: StationList) -> City {
       }
   }
 
-  // Once the rows have been read, they're refused just if there are none, or one is missing.
+  // Once the rows have been read, they're refused just if there are none, one is missing, or two
+  // neighbouring periods are too far apart.
   claim every read_timetable(_, _) returned gathered {
-    succeeds == (gathered.rows.size > 0 and is_complete(gathered.rows, listed.stations.size))
+    succeeds
+      == (gathered.rows.size > 0
+        and is_complete(gathered.rows, listed.stations.size)
+        and are_close_together(gathered.starts()))
+  }
+
+  // Periods that span less than twelve hours are never planned out of their real order.
+  claim if succeeds {
+    every read_timetable(_, _) returned gathered { are_in_real_order(gathered.starts()) }
   }
 
   timetable = read_timetable(text, listed)

@@ -1,3 +1,4 @@
+import time { TimeOfDay }
 import ./station { Period }
 
 fn read_city(station_rows: Str, chance_rows: Str) -> City {
@@ -216,6 +217,25 @@ test "a period that's lost for every station isn't noticed" {
 test "a time after midnight comes before one in the evening" {
   city = read_city("Sol,2", "Sol,23:59,0,1,\nSol,0:00,1,0,")
   expect city.stations[0].periods.map(period => period.rentals) == [1, 0]
+}
+
+type Hour = Int where 0 <= it < 24
+type MinutesLater = Int where 0 < it < 12 * 60
+
+test "under twelve hours of periods keep their real order, or cross midnight and are refused" (
+  hour: Hour,
+  later: Set<MinutesLater>,
+) {
+  // Each period's chance of a rental says how many minutes after the first it starts.
+  minutes = [0] + later.map(minute => Int(minute)).sorted()
+  first = TimeOfDay.from_ms_since_midnight(hour * 3_600_000)
+  rows = minutes.map(minute => "Sol,{first.plus(1m * minute)},0.{minute.zero_pad(3)},0,").join("\n")
+  if minutes.any(minute => hour * 60 + minute >= 24 * 60) {
+    expect refusal("Sol,2", rows) is some(message) and message.contains("midnight")
+  } else {
+    periods = read_city("Sol,2", rows).stations[0].periods
+    expect periods.map(period => period.rentals * 1000 / period.outcomes()) == minutes
+  }
 }
 
 test "times count to the millisecond" {

@@ -74,6 +74,28 @@ pub fn Timetable.starts(self) -> List<TimeOfDay> {
   @by_time.keys().sorted()
 }
 
+pub spec fn are_close_together(starts: [TimeOfDay]) -> Bool {
+  every i in 1..starts.size {
+    starts[i].ms_since_midnight() - starts[i - 1].ms_since_midnight() <= 12 * 3_600_000
+  }
+}
+
+// How long it takes a clock that shows `first` to show `start`, passing midnight if it has to.
+spec fn ms_until(first: TimeOfDay, start: TimeOfDay) -> Int {
+  ms = start.ms_since_midnight() - first.ms_since_midnight()
+  if ms < 0 { ms + 24 * 3_600_000 } else { ms }
+}
+
+// Whichever period really came first, if all are less than twelve hours from it, then they came in
+// this order.
+pub spec fn are_in_real_order(starts: [TimeOfDay]) -> Bool {
+  every first in starts {
+    if every start in starts { ms_until(first, start) < 12 * 3_600_000 } {
+      every i in 1..starts.size { ms_until(first, starts[i - 1]) < ms_until(first, starts[i]) }
+    }
+  }
+}
+
 // Returns each station's chances at that time.
 fn Timetable.chances_at(self, start: TimeOfDay, station_count: Size) -> List<Chances> {
   claim fails == any station in 0..station_count { not has_row(@rows, station, start) }
