@@ -33,8 +33,8 @@
 - Any other row needs exactly one cell for each column of the header, counting those that are ignored.
 - The separator is whichever of comma, semicolon, tab and bar finds the needed columns in the header.
 - Every station needs a row for every time in the chances file. A missing row is refused, and isn't taken for a quiet period.
-- Times only put the periods in order. They needn't be evenly spaced, so a period that every station lacks isn't refused.
-- Periods don't run past midnight, and 00:00 is the earliest time.
+- Times put the periods in order. They needn't be evenly spaced, so a period that every station lacks isn't refused.
+- Periods don't run past midnight, and 00:00 is the earliest time. Two neighbouring periods that start more than twelve hours apart are refused, after any other mistake in the chances, and before any in the count.
 - Times count to the millisecond, and finer digits are dropped.
 - A station with no working docks is allowed, and all its riders are disappointed. A file with no stations or no periods is refused.
 - A chance may have any number of decimal places, and any exponent. Digits past the 18th place are dropped without rounding, and all else is worked out exactly from what's left, sums included.

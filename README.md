@@ -100,6 +100,8 @@ The second has a row for each station and each period, in any order:
 
 `time` is when the period starts, with seconds if you need them. A period has at most one rider, so keep it short.
 
+Periods can't run past midnight, since 00:00 is the earliest time. So the file is refused if, in order of time, two neighbouring periods start more than twelve hours apart. Exactly twelve is fine.
+
 Chances are from 0 to 1, with any number of decimal places, and may have an exponent, as in 3.3333333333333335e-05. Digits past the 18th place are dropped without rounding. One that's outside 0 to 1 as it's written is refused, however slightly.
 
 Rental and return together may not be more than 1. `nothing` is optional, and is only a check: where it's given, the three must add up to between 0.999 and 1.001, with both ends allowed.
@@ -112,7 +114,7 @@ The count for `--tonight` has exactly one row for each station, with a whole num
 Check two things yourself, since neither gets a warning:
 
 - **A period that every station lacks isn't refused,** because times needn't be evenly spaced. The plan just leaves it out. With only one station, that goes for any row that you leave out.
-- **Periods don't run past midnight.** 00:00 is the earliest time, so it's taken to come before 23:59.
+- **Periods that cross midnight and span twelve hours or more still aren't noticed,** unless two neighbours are more than twelve hours apart. 00:00 is then taken to come before 23:59.
 
 The arithmetic is exact, so the time grows with the docks, with the decimal places that are kept, and with the square of the periods. On four cores, 600 stations of 30 docks with chances to four places take about 2 seconds for 360 periods, and 14 seconds for 1,440. With unrounded chances, as a script writes them, they take about 5 and 65 seconds. At that size, `--tonight` adds too little time to notice.
 
@@ -131,7 +133,8 @@ The proofs are about the plans that are printed, and about the single checks bel
 - Each row of chances goes to the station that it names. Whatever the order of the rows, a station gets one period for each time, from the earliest, with exactly its own row's chances.
 - A row's chances are refused if rental and return add up to more than 1, or if `nothing` is given and the three don't add up to between 0.999 and 1.001. No other sum is refused, and `nothing` never changes the plan.
 - Two rows for one station and time are refused.
-- A file of chances is refused if it has no rows, or if a station has no row for a time that another has. Otherwise it's accepted if its header and each of its rows are.
+- A file of chances is refused if it has no rows, if a station has no row for a time that another has, or if two neighbouring periods start more than twelve hours apart. Otherwise it's accepted if its header and each of its rows are.
+- Periods that really span less than twelve hours are never planned in the wrong order, at whatever time they begin.
 - Any whole number of bikes from 0 to its station's docks is accepted as a count, and nothing else is.
 - If tonight's file is accepted, every station has a row, each row gives the count of the station that it names, and the counts add up to no more than the fleet.
 

@@ -1,5 +1,6 @@
 // Reads the planner's files into a city and tonight's count, and refuses figures that are
 // impossible, missing or given twice.
+import time { TimeOfDay }
 import unicode
 import ./chances { Chances }
 import ./plan { City }
@@ -85,7 +86,24 @@ pub fn read_chances(text: Str, listed: StationList) -> City {
     fail Mistake { message: "\"{listed.stations[gap.station].name}\" has no row for {gap.start}" }
   }
 
+  check_for_midnight(timetable.starts())
   City { stations }
+}
+
+// Times have no date, so periods that run past midnight would be sorted into the wrong order. The
+// only sign of that is the rest of the day, which lies empty between two of them.
+fn check_for_midnight(starts: [TimeOfDay]) {
+  claim succeeds == are_close_together(starts)
+
+  for at in 1..starts.size {
+    (earlier, later) = (starts[at - 1], starts[at])
+    if later.ms_since_midnight() - earlier.ms_since_midnight() > 12h.ms() {
+      fail Mistake {
+        message: "the neighbouring periods at {earlier} and {later} start more than twelve hours "
+          + "apart, and periods can't run past midnight",
+      }
+    }
+  }
 }
 
 fn read_timetable(text: Str, listed: StationList) -> Timetable {

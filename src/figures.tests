@@ -1,4 +1,3 @@
-import time { TimeOfDay }
 import ./station { Period }
 
 fn read_city(station_rows: Str, chance_rows: Str) -> City {
@@ -120,7 +119,7 @@ test "accents count in the names of columns" {
 
 // Neither the names nor the times are in the order of their spelling.
 const names: List<Text> = ["Sol", "Ópera", "Opera"]
-const times: List<Text> = ["0:00:00", "9:59:00", "09:59:01", "23:59:59"]
+const times: List<Text> = ["0:00:00", "9:59:00", "09:59:01", "12:00:00", "23:59:59"]
 
 type Percent = Int where 0 <= it <= 50
 
@@ -128,9 +127,9 @@ type Percent = Int where 0 <= it <= 50
 data Drawn { rental: Percent, bike_return: Percent, rank: u8, is_shouted: Bool }
 
 // `drawn[station][period]` is a row's figures.
-type DrawnCity = [[Drawn; 4]; 3]
+type DrawnCity = [[Drawn; 5]; 3]
 data Line { station: Int, period: Int, text: Text }
-type LinePosition = Int where 0 <= it < 12
+type LinePosition = Int where 0 <= it < 15
 
 fn shuffled_lines(drawn: DrawnCity) -> List<Line> {
   var lines = List<Line>()
@@ -152,7 +151,7 @@ fn text_of(lines: [Line]) -> Text { lines.map(line => line.text).join("\n") }
 test "each station gets its own chances in order of time, from any order" (drawn: DrawnCity) {
   city = read_city(three_stations, text_of(shuffled_lines(drawn)))
   expect city.stations.map(station => (station.name, station.docks, station.periods.size))
-    == [("Sol", 5, 4), ("Ópera", 0, 4), ("Opera", 7, 4)]
+    == [("Sol", 5, 5), ("Ópera", 0, 5), ("Opera", 7, 5)]
   for at, station in city.stations {
     for index, period in station.periods {
       expect period.rentals * 100 == drawn[at][index].rental * period.outcomes()
@@ -214,9 +213,23 @@ test "a period that's lost for every station isn't noticed" {
   expect city.stations[0].periods.size == 3
 }
 
-test "a time after midnight comes before one in the evening" {
-  city = read_city("Sol,2", "Sol,23:59,0,1,\nSol,0:00,1,0,")
-  expect city.stations[0].periods.map(period => period.rentals) == [1, 0]
+test "periods that cross midnight and span twelve hours aren't noticed" {
+  city = read_city("Sol,2", "Sol,12:00,0,1,\nSol,23:59,0,1,\nSol,0:00,1,0,")
+  expect city.stations[0].periods.map(period => period.rentals) == [1, 0, 0]
+}
+
+test "neighbouring periods may be twelve hours apart, and not a millisecond more" {
+  around = "Sol,23:00,0,0,\nSol,7:00,0,0,\nSol,6:00,0,0,"
+  expect refusal("Sol,2", "{around}\nSol,19:00,0,0,") is none
+  expect refusal("Sol,2", "{around}\nSol,19:00:00.001,0,0,") is some(message)
+    and message.contains("at 07:00:00 and 19:00:00.001 start more than twelve hours apart")
+}
+
+test "any other mistake in the chances is reported before midnight is" {
+  rows = "Sol,23:59,0,0,\nSol,0:00,0,0,\nLuna,0:00,0,0,"
+  expect refusal("Sol,2\nLuna,2", rows) == `"Luna" has no row for 23:59:00`
+  expect refusal("Sol,2\nLuna,2", "{rows}\nLuna,23:59,2,0,")
+    == `line 5: rental is "2", but must be a chance from 0 to 1`
 }
 
 type Hour = Int where 0 <= it < 24
