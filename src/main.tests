@@ -483,6 +483,16 @@ test "a count that can't be read exits with 2, before any figures are checked" w
   })
 }
 
+test "a second count exits with 2, even if the first is missing or the same" with scenarios {
+  first = each("north.csv", "south.csv", "missing.csv")
+  with_tool(() => {
+    write_file("north.csv", "station,bikes\nSol,2\nÓpera,1\n")
+    write_file("south.csv", "station,bikes\nSol,0\nÓpera,1\n")
+    expect run_command("--fleet 4 --brief --tonight {first} --tonight south.csv s.csv c.csv")
+      == refused(2, "--tonight can only be given once (see --help)")
+  })
+}
+
 test "a mistake in the chances is reported before one in the count" with scenarios {
   town = Town { ..two_stations, chances: "station,time,rental,return\n" }
   with_tool(() => {
