@@ -493,6 +493,43 @@ test "a second count exits with 2, even if the first is missing or the same" wit
   })
 }
 
+table Option | name: Str    | values: [Str; 2] {
+  tonight    | "--tonight"  | ["north.csv", "south.csv"]
+  fleet      | "--fleet"    | ["2", "3"]
+  moves      | "--moves"    | ["1", "2"]
+  worth      | "--worth"    | ["0", "1"]
+  at_least   | "--at-least" | ["0", "1"]
+}
+
+data Typed { option: Option, is_second_value: Bool, is_joined: Bool }
+
+fn Typed.words(self) -> Text {
+  value = @option.values[if @is_second_value { 1 } else { 0 }]
+  "{@option.name}{if @is_joined { "=" } else { " " }}{value}"
+}
+
+fn run_typed(typed: [Typed]) -> CommandResult {
+  run_command("--fleet 3 s.csv c.csv {typed.map(each => each.words()).join(" ")}")
+}
+
+test "no file that's named is passed over, and the last of any other option counts" (
+  typed: [Typed; 4],
+) with scenarios {
+  with_tool(() => {
+    write_file("north.csv", "station,bikes\nSol,2\nÓpera,0\n")
+    write_file("south.csv", "station,bikes\nSol,0\nÓpera,0\n")
+    outcome = run_typed(typed)
+    if typed.count(each => each.option is :tonight) > 1 {
+      expect outcome.exit_code == 2
+        and outcome.stdout == ""
+        and outcome.stderr.contains("--tonight")
+    } else {
+      lasts = Option.all.filter_map(option => copy typed.last_where(each => each.option == option))
+      expect outcome == run_typed(lasts)
+    }
+  })
+}
+
 test "a mistake in the chances is reported before one in the count" with scenarios {
   town = Town { ..two_stations, chances: "station,time,rental,return\n" }
   with_tool(() => {
