@@ -51,5 +51,5 @@
 - Of equally good work, the one with the fewest moves wins, then the one with the fewest bikes at stations, and then the one with the most bikes at the first-listed station, at the second, and so on.
 - `--worth` is written as a chance is, so it may have a decimal comma or an exponent, and its digits past the 18th place are dropped.
 - `--moves`, `--worth` and `--at-least` are refused without `--tonight`, even if they're 0.
-- If an option is given twice, the last one counts.
+- A second `--tonight` is refused with 2, even if it names the same file. If any other option is given twice, the last one counts.
 - Only the first mistake is reported, and no plan is printed. A file that can't be read comes before any mistake in the figures, which are checked in the order stations, chances, count. Whether `--at-least` can be met is checked last.

@@ -32,7 +32,7 @@ It exits with 1 for a mistake in the figures or too few bikes or moves for `--at
 
 ## Tonight's work
 
-`--tonight` names a count of the bikes that stand at each station now. The rest of the fleet is in the depot.
+`--tonight` names a count of the bikes that stand at each station now. The rest of the fleet is in the depot. It can only be given once, so put all districts in one file.
 
     out/bikes-at-dawn --fleet 6 --tonight example/tonight.csv --moves 3 example/stations.csv example/chances.csv
 

@@ -208,6 +208,14 @@ fn print_plan(plan: Plan, work: Work?, is_brief: Bool) {
   }
 }
 
+// `cli.read` keeps only the last value of a repeated option, and if it were a List, the help would
+// say that it can be repeated. In a command line that it accepts, no value can look like an option.
+fn times_given(option: Str) -> Int {
+  args = Env.args()
+  operands_from = args.find_where(arg => arg == "--") else args.size
+  args[..operands_from].count(arg => arg == option or arg.starts_with("{option}="))
+}
+
 fn main() -> u8 {
   // It plans once, with the options that were typed, and prints nothing else but the help.
   claim before run(planned) {
@@ -221,6 +229,10 @@ fn main() -> u8 {
   claim if cli.read<Options> returned _ { (result == 0) == run returned _ }
 
   options = cli.read<Options>("bikes-at-dawn") catch e { return cli.report(e) }
+  if times_given("--tonight") > 1 {
+    return cli.report(cli.invalid("bikes-at-dawn", "--tonight can only be given once"))
+  }
+
   run(options) catch e {
     return io.report(e.trouble.exit_code, "bikes-at-dawn: {system.unquoted_line(e.message)}")
   }

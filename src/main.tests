@@ -493,6 +493,16 @@ test "a second count exits with 2, even if the first is missing or the same" wit
   })
 }
 
+test "a file that's named like the option isn't a second count" with scenarios {
+  with_tool(() => {
+    write_file("--tonight", station_sheet)
+    write_file("t.csv", "station,bikes\nSol,0\nÓpera,1\n")
+    outcome = run_command("--fleet 4 --tonight t.csv -- --tonight c.csv")
+    expect outcome.exit_code == 0
+      and outcome == run_command("--fleet 4 --tonight t.csv s.csv c.csv")
+  })
+}
+
 table Option | name: Str    | values: [Str; 2] {
   tonight    | "--tonight"  | ["north.csv", "south.csv"]
   fleet      | "--fleet"    | ["2", "3"]
