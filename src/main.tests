@@ -455,6 +455,49 @@ test "a bike that does harm goes to the depot, if that's worth a move" with scen
   })
 }
 
+const sol_and_opera = """
+  Recommended division
+  Station       Docks  Bikes  No bike  No dock   Total
+  Sol               2      2   0.0000   0.1800  0.1800
+  Ópera             4      2   0.0000   0.0000  0.0000
+  All stations      6      4   0.0000   0.1800  0.1800
+
+  Fleet of 4: 4 at stations, 0 in the depot
+
+  """
+
+test "lines may end in a CR or in CR CR LF, in all three files" with scenarios {
+  town = Town {
+    stations: "station,working_docks\rSol,2\rÓpera,4\r",
+    chances: "station,time,rental,return\r\r\nSol,08:00,0.6,0.1\r\r\nSol,08:01,0.5,0.2\r\r\n"
+      + "Ópera,08:00,0.1,0.7\r\r\nÓpera,08:01,0.3,0.4\r\r\n",
+  }
+
+  work = """
+    Tonight's work
+    Station  Now  Collect  Drop  Morning
+    Sol        0        0     2        2
+    Ópera      4        2     0        2
+
+    Moves: 2 (2 collected, 2 dropped)
+    Depot: 0 now, 0 in the morning
+    Disappointments: 2.1100 without the work, 0.1800 with it
+    """
+  with_tool(() => {
+    expect run_tonight(town, "station,bikes\nSol,0\rÓpera,4\r\n", "--fleet 4 --brief")
+      == CommandResult { stdout: "{sol_and_opera}\n{work}\n" }
+  })
+}
+
+test "a mistake's line is counted across mixed line ends" with scenarios {
+  chances = "station,time,rental,return\r\r\nSol,08:00,0.6,0.1\rSol,08:01,0.5,0.2\r\r\n"
+    + "Ópera,08:00,1.5,0.7\r\nÓpera,08:01,0.3,0.4\n"
+  with_tool(() => {
+    expect run_on("station,working_docks\nSol,2\nÓpera,4\n", chances, "--fleet 4 --brief")
+      == refused(1, `c.csv: line 4: rental is "1.5", but must be a chance from 0 to 1`)
+  })
+}
+
 test "a mistake in the count names its file, and prints no plan" with scenarios {
   (rows, fleet, message) = each(
     (
