@@ -110,26 +110,61 @@ table Note     | cell: Str        | is_sound: Bool {
 
 type Position = Int where 0 <= it <= 2
 
-// The first note is the name of its column, which is at `column`.
-data NotedFile { notes: [Note; 4], column: Position, blank_rows: Position, ends_in_cr_lf: Bool }
+// What may stand between two lines that aren't empty, and how many lines it ends.
+table LineEnd | text: Str      | lines: Int {
+  lf          | "\n"           | 1
+  cr          | "\r"           | 1
+  cr_lf       | "\r\n"         | 1
+  cr_cr_lf    | "\r\r\n"       | 1
+  many_crs_lf | "\r\r\r\r\n"   | 1
+  lf_cr       | "\n\r"         | 2
+  cr_cr       | "\r\r"         | 2
+  cr_lf_lf    | "\r\n\n"       | 2
+  mixed       | "\n\r\r\n\r\r" | 4
+}
+
+// The first note is the name of its column, which is at `column`. The blank rows above a row end as
+// it does.
+data NotedFile {
+  notes: [Note; 4],
+  ends: [LineEnd; 4],
+  column: Position,
+  blank_rows: Position,
+  has_last_end: Bool,
+}
 
 test "every line is read as a row, or the first that can't be is named" (file: NotedFile) {
   between = "{Char(each(separators))}"
   rows: List<(Text, Text)> = [("a", "b"), ("Sol", "1"), ("Luna", "2"), ("Mar", "3")]
-  var lines = List<Text>()
+  var text = ""
   for at, (a, b) in rows {
     var cells: List<Text> = [a, b]
     cells.insert(file.column, file.notes[at].cell)
-    lines.extend(List.filled(file.blank_rows, between))
-    lines.push(cells.join(between))
+    text += "{between}{file.ends[at].text}".repeat(file.blank_rows) + cells.join(between)
+    if at < 3 or file.has_last_end { text += file.ends[at].text }
   }
 
-  text = lines.join(if file.ends_in_cr_lf { "\r\n" } else { "\n" })
   if file.notes.find_where(note => not note.is_sound) is some(at) {
-    expect read_all(text) fails mistake and mistake.line == (at + 1) * (file.blank_rows + 1)
+    lines_above = file.ends[..at].sum(end => end.lines) * (file.blank_rows + 1)
+      + file.ends[at].lines * file.blank_rows
+    expect read_all(text) fails mistake and mistake.line == lines_above + 1
   } else {
     expect read_all(text) == rows[1..]
   }
+}
+
+test "no run of CRs and LFs changes the rows, and a mistake after it has its line" (
+  runs: [List<Bool>; 2],
+) {
+  [first, second] = runs.map(run => run.map(is_cr => if is_cr { "\r" } else { "\n" }).join(""))
+    else panic("there are two runs")
+  text = "{first}a;b\r{second}Sol;2"
+  expect read_all(text + first) == [("Sol", "2")]
+
+  // Each LF ends a line, and so does each CR that comes after a run's last LF.
+  ended =
+    [first, "\r{second}"].sum(run => run.count("\n") + run.size - run.trim_end_chars("\r").size)
+  expect read_all("{text};x") fails mistake and mistake.line == ended + 1
 }
 
 test "a line break is refused even in a row that's otherwise blank" {
