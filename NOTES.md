@@ -28,7 +28,8 @@
 - Names of stations and columns match whatever their case and the spaces around them. Accents count.
 - Spaces around any cell are dropped. Wherever spaces don't count, nor do zero-width ones.
 - Columns may come in any order. One that's read is refused if the header has it twice. Other columns are ignored, even if their names repeat.
-- A row is one line. A cell with a line break in it is refused by the line on which it begins, even in the header, in a column that's ignored or in a row that's otherwise blank. A line break is an LF or a CR. Other characters, such as U+2028, don't end a line.
+- A row is one line. A cell with a line break in it is refused by the line on which it begins, even in the header, in a column that's ignored or in a row that's otherwise blank.
+- A line ends at an LF together with any CRs just before it, or else at a CR. One file may mix them, and messages number the lines that way. Other characters, such as U+2028, don't end a line.
 - Blank rows are ignored, above the header too. A row is blank if it has only spaces and separators.
 - Any other row needs exactly one cell for each column of the header, counting those that are ignored.
 - The separator is whichever of comma, semicolon, tab and bar finds the needed columns in the header.

@@ -85,6 +85,8 @@ No station is collected down to fewer than N. One that has fewer is brought up, 
 
 All are CSV in UTF-8, with a header. Semicolons and decimal commas, as a Spanish spreadsheet saves them, work too.
 
+Lines may end in LF, CR LF, CR CR LF or a lone CR, even within one file, and the last needs no end.
+
 A row is one line. A cell with a line break in it is refused, even in a column that isn't read, so **a spreadsheet with notes of several lines is refused** until each is put on one line. So is a lone `"` that's typed as a ditto mark. Quoted cells on one line are fine.
 
     station,working_docks

@@ -3,6 +3,7 @@ import csv
 import time { TimeOfDay }
 import unicode
 import ./chances { Chance, read_written_chance }
+import ./rows { Lines, Reader }
 import ./station { Docks, max_docks }
 
 // Something that the planner has to correct. It has no line if it's about the file as a whole.
@@ -20,7 +21,7 @@ const separators: List<csv.Separator> = [',', ';', '\t', '|']
 const any_separator = ascii_set_where(byte => separators.any(separator => separator == byte))
 
 // A file's header, as the keys of its names, and the row that was read last.
-pub type Sheet { reader: csv.Reader, header: List<Text> }
+pub type Sheet { reader: Reader, header: List<Text> }
 
 spec fn Sheet.times_named(self, column: Str) -> Int { @header.count(name => name == column) }
 
@@ -61,7 +62,7 @@ fn separator_for(text: Str, columns: [Str]) -> csv.Separator {
 // reported. So then its names are taken from the lines up to the mistake, without their quotes.
 fn names_found_by(separator: csv.Separator, text: Str) -> (List<Text>, Bool) {
   row = first_filled_row(text, separator) catch e {
-    unquoted = text.lines().first_items(e.line).map(line => line.replace("\"", ""))
+    unquoted = Lines(text).list().first_items(e.line).map(line => line.replace("\"", ""))
     return (unquoted.flat_map(line => line.split(separator).map(column_key)), false)
   }
 
@@ -70,17 +71,17 @@ fn names_found_by(separator: csv.Separator, text: Str) -> (List<Text>, Bool) {
 
 // This lets a cell run over several lines, since the names after it help to find the separator too.
 fn first_filled_row(text: Str, separator: csv.Separator) -> List<Text> {
-  var reader = csv.reader(text, separator)
+  var reader = Reader(text, separator)
   while reader.next() {
-    if not is_blank_row(reader.row) { return reader.row }
+    if not is_blank_row(reader.row()) { return reader.row() }
   }
 
   []
 }
 
 fn read_header(text: Str, separator: csv.Separator) -> Sheet {
-  var reader = csv.reader(text, separator), header = List<Text>()
-  if next_filled_row(edit reader) { header = reader.row.map(column_key) }
+  var reader = Reader(text, separator), header = List<Text>()
+  if next_filled_row(edit reader) { header = reader.row().map(column_key) }
   Sheet { reader, header }
 }
 
@@ -93,11 +94,11 @@ spec fn is_one_line(row: [Text]) -> Bool {
   every cell in row { not cell.has('\n') and not cell.has('\r') }
 }
 
-fn next_filled_row(edit reader: csv.Reader) -> Bool {
-  claim if succeeds and result { is_one_line(reader.row) }
+fn next_filled_row(edit reader: Reader) -> Bool {
+  claim if succeeds and result { is_one_line(reader.row()) }
 
   while next_line(edit reader) {
-    if not is_blank_row(reader.row) { return true }
+    if not is_blank_row(reader.row()) { return true }
   }
 
   false
@@ -105,16 +106,16 @@ fn next_filled_row(edit reader: csv.Reader) -> Bool {
 
 // CSV lets a quoted cell run over several lines, but then two lone quotes, such as ditto marks,
 // would swallow the rows between them. The first such cell begins on its row's own line.
-fn next_line(edit reader: csv.Reader) -> Bool {
-  claim if succeeds and result { is_one_line(reader.row) }
+fn next_line(edit reader: Reader) -> Bool {
+  claim if succeeds and result { is_one_line(reader.row()) }
 
   has_row = reader.next() catch e {
     // The row can only have reached a later line through such a cell, so that's the first mistake.
-    fail if e.line > reader.line { line_break_at(reader.line) } else { mistake_from(e) }
+    fail if e.line > reader.line() { line_break_at(reader.line()) } else { mistake_from(e) }
   }
 
-  if has_row and reader.row.any(cell => cell.has('\n') or cell.has('\r')) {
-    fail line_break_at(reader.line)
+  if has_row and reader.row().any(cell => cell.has('\n') or cell.has('\r')) {
+    fail line_break_at(reader.line())
   }
 
   has_row
@@ -136,21 +137,21 @@ fn is_blank_row(row: [Text]) -> Bool {
 pub fn Sheet.next_row(edit self) -> Bool {
   claim @header == old @header
   claim if succeeds and result {
-    @reader.row.size == @header.size and is_one_line(@reader.row)
+    @reader.row().size == @header.size and is_one_line(@reader.row())
   }
 
   has_row = next_filled_row(edit @reader)
   if not has_row { return false }
 
   // With a cell too few or too many, the others may be under the wrong names.
-  if @reader.row.size != @header.size {
-    fail mistake_from(csv.ParseError { line: @reader.line, kind: :wrong_cell_count })
+  if @reader.row().size != @header.size {
+    fail mistake_from(csv.ParseError { line: @reader.line(), kind: :wrong_cell_count })
   }
 
   true
 }
 
-pub fn Sheet.mistake(self, message: Str) -> Mistake { Mistake { line: @reader.line, message } }
+pub fn Sheet.mistake(self, message: Str) -> Mistake { Mistake { line: @reader.line(), message } }
 
 // Returns none if the cell is blank, or the file has no such column.
 pub fn Sheet.cell(self, column: Str) -> Str? {
@@ -161,13 +162,13 @@ pub fn Sheet.cell(self, column: Str) -> Str? {
   } else {
     any at, name in @header {
       name == column
-        and at < @reader.row.size
-        and (result is none) == @reader.row[at].is_blank()
-        and if result is some(found) { found == without_spaces(@reader.row[at]) }
+        and at < @reader.row().size
+        and (result is none) == @reader.row()[at].is_blank()
+        and if result is some(found) { found == without_spaces(@reader.row()[at]) }
     }
   }
 
-  cell = @reader.row[try @header.find(column)]
+  cell = @reader.row()[try @header.find(column)]
   if cell.is_blank() { none } else { without_spaces(cell) }
 }
 

@@ -214,7 +214,6 @@ table Flaw          | cell: Str {
   text_after        | "\"x\"y"
   after_a_comma     | "x,\"y\"z"
   after_a_semicolon | "x;\"y\"z"
-  lone_cr           | "x\ry"
 }
 
 data FlawedHeader { flaw: Flaw, at: Position, blank_rows: Position, is_quoted: Bool }
@@ -229,7 +228,7 @@ test "a header's flaw is reported as if the separator were known" (header: Flawe
   text = blank_row.repeat(header.blank_rows) + names.join(between)
 
   expect csv.rows(text, separator) fails error
-    and Sheet(text, ["a", "b"]) fails mistake
+    and Sheet(text.replace("\n", each("\n", "\r", "\r\r\n")), ["a", "b"]) fails mistake
     and mistake.describe() == "line {error.line}: {error.kind.message()}"
 }
 
