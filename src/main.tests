@@ -498,6 +498,42 @@ test "a mistake's line is counted across mixed line ends" with scenarios {
   })
 }
 
+test "spaces around quotes, and quotes inside a cell, are harmless" with scenarios {
+  stations = each(
+    "station,working_docks\nSol,2\nÓpera, \"4\"\n",
+    "station,working_docks\nSol,2\n\"Ópera\" ,4\n",
+    """
+      "station", "working_docks", "note"
+      "Sol" ,2,26" wheels
+      Ópera, "4" , "works, until May"
+      """,
+  )
+
+  chances = """
+    station;time;rental;return;note
+    Sol;08:00; "0,6";0,1;2" of snow
+    Sol;08:01;0,5;0,2;3" of snow
+     "Ópera"\t;08:00;0,1;0,7;
+    Ópera;08:01;0,3;0,4;
+    """
+  with_tool(() => {
+    expect run_on(stations, chances, "--fleet 4 --brief") == CommandResult { stdout: sol_and_opera }
+  })
+}
+
+test "a ditto mark is refused with a space before it too" with scenarios {
+  chances = """
+    station, time, rental, return, note
+    Sol, 08:00, 0.5, 0, "rain"
+    Sol, 08:01, 0.9, 0, "
+    Sol, 08:02, 0.9, 0, "
+    Sol, 08:03, 0, 0.5,
+    """
+  with_tool(() => {
+    expect run_on(only_sol, chances) == refused(1, "c.csv: line 3: {line_break}")
+  })
+}
+
 test "a mistake in the count names its file, and prints no plan" with scenarios {
   (rows, fleet, message) = each(
     (
