@@ -95,17 +95,22 @@ test "a quote that isn't closed is refused, and doesn't swallow the rows after i
   expect read_all("a;b;nota\nSol;2;\"x\nLuna;3;y") fails Mistake { line: some(2), .. }
 }
 
-table Note     | cell: Str        | is_sound: Bool {
-  empty        | ""               | true
-  plain        | "rain"           | true
-  quoted       | `"rain, heavy;"` | true
-  quoted_ditto | `""""`           | true
-  ditto        | `"`              | false
-  opening      | `"rain`          | false
-  closing      | `rain"`          | false
-  with_lf      | "\"x\ny\""       | false
-  with_cr_lf   | "\"x\r\ny\""     | false
-  with_cr      | "\"x\ry\""       | false
+table Note     | cell: Str          | is_sound: Bool {
+  empty        | ""                 | true
+  plain        | "rain"             | true
+  quoted       | `"rain, heavy;"`   | true
+  spaced       | ` "rain, heavy;" ` | true
+  quoted_ditto | `""""`             | true
+  closing      | `rain"`            | true
+  inches       | `26" or 28"`       | true
+  ditto        | `"`                | false
+  spaced_ditto | `  " `             | false
+  opening      | `"rain`            | false
+  text_after   | `"rain" heavy`     | false
+  two_quoted   | `"rain" "heavy"`   | false
+  with_lf      | "\"x\ny\""         | false
+  with_cr_lf   | "\"x\r\ny\""       | false
+  with_cr      | "\"x\ry\""         | false
 }
 
 type Position = Int where 0 <= it <= 2
@@ -195,6 +200,57 @@ test "no kind of space around a name or a cell changes what's read" (left: [u8],
   expect sheet.cell("b") is none
 }
 
+table Padding | text: Str {
+  nothing     | ""
+  space       | " "
+  tab         | "\t"
+  mixed       | " \t  \t"
+}
+
+data Style { before: Padding, is_quoted: Bool, after: Padding }
+
+// A cell is quoted if the style says so, or if it couldn't be written otherwise.
+fn Style.write(self, cell: Str, separator: csv.Separator) -> Text {
+  needs_quotes = cell.starts_with("\"") or cell.has(separator)
+  written = if @is_quoted or needs_quotes { "\"{cell.replace("\"", "\"\"")}\"" } else { "{cell}" }
+  [before, after] = [@before, @after].map(padding => padding.text.replace("{Char(separator)}", ""))
+    else panic("there are two sides")
+  before + written + after
+}
+
+table Piece    | text: Str {
+  letter       | "x"
+  quote        | `"`
+  comma        | ","
+  semicolon    | ";"
+  spaced_quote | `x "x`
+}
+
+// The styles are for the header and two rows, whose cells under "a" begin with the pieces.
+data StyledFile { styles: [[Style; 2]; 3], pieces: [List<Piece>; 2], has_mark: Bool }
+
+test "spaces, tabs and quotes around cells never change what's read" (file: StyledFile) {
+  separator = each(separators)
+  rows: List<(Text, Text)> =
+    file.pieces.map(pieces => ("{pieces.map(piece => piece.text).join("")}Sol", "2"))
+  var text = if file.has_mark { "\u{feff}" } else { "" }
+  for at, (a, b) in [("a", "b")] + rows {
+    [left, right] = file.styles[at]
+    text += "{left.write(a, separator)}{Char(separator)}{right.write(b, separator)}\n"
+  }
+
+  expect read_all(text) == rows
+}
+
+test "a tab that's the separator isn't dropped beside a quote" {
+  expect read_all("a\tnota\tb\n \"Sol\" \t\t \"2\"") == [("Sol", "2")]
+}
+
+test "only plain spaces and tabs are dropped beside a quote" {
+  expect read_all("a,b\n\u{a0}\"Sol\",2") == [("\"Sol\"", "2")]
+  expect read_all("a,b\n\"Sol\"\u{a0},2") fails Mistake { line: some(2), .. }
+}
+
 test "a header with a wrong quote is told of that quote, on its own line" {
   unclosed = "a quote isn't closed"
   expect read_all("a;b;\"nota\nSol;2;x") fails mistake
@@ -204,16 +260,18 @@ test "a header with a wrong quote is told of that quote, on its own line" {
 }
 
 test "a header with a wrong quote isn't told that it lacks a column that it has" {
-  expect read_all("a,b,calle;\"piso\"\nSol,2,x") fails mistake
-    and mistake.describe() == "line 1: an unquoted cell contains a quote"
+  expect read_all("a,b,calle;\"piso\"\nSol,2,x") == [("Sol", "2")]
+  expect read_all("a,b,\"calle\";piso\nSol,2,x") fails mistake
+    and mistake.describe() == "line 1: there's text after a cell's closing quote"
 }
 
-table Flaw          | cell: Str {
-  unclosed          | "\"x"
-  bare              | "x\"y"
-  text_after        | "\"x\"y"
-  after_a_comma     | "x,\"y\"z"
-  after_a_semicolon | "x;\"y\"z"
+// With any other separator than these, the cell's quotes are ordinary characters.
+table Flaw          | cell: Str  | separators: Str {
+  unclosed          | "\"x"      | ",;\t|"
+  bare              | "x\"y"     | ""
+  text_after        | "\"x\"y"   | ",;\t|"
+  after_a_comma     | "x,\"y\"z" | ","
+  after_a_semicolon | "x;\"y\"z" | ";"
 }
 
 data FlawedHeader { flaw: Flaw, at: Position, blank_rows: Position, is_quoted: Bool }
@@ -227,9 +285,14 @@ test "a header's flaw is reported as if the separator were known" (header: Flawe
   blank_row = "{quote}{quote}{between}{quote}{quote}\n"
   text = blank_row.repeat(header.blank_rows) + names.join(between)
 
-  expect csv.rows(text, separator) fails error
-    and Sheet(text.replace("\n", each("\n", "\r", "\r\r\n")), ["a", "b"]) fails mistake
-    and mistake.describe() == "line {error.line}: {error.kind.message()}"
+  saved = text.replace("\n", each("\n", "\r", "\r\r\n"))
+  if header.flaw.separators.has(separator) {
+    expect csv.rows(text, separator) fails error
+      and Sheet(saved, ["a", "b"]) fails mistake
+      and mistake.describe() == "line {error.line}: {error.kind.message()}"
+  } else {
+    expect Sheet(saved, ["a", "b"]).header[header.at] == header.flaw.cell
+  }
 }
 
 test "a header's line break is reported first, with any separator and in any column" {
