@@ -5,6 +5,8 @@
 1. **A station has fewer than N working docks.** It's left full, the others get their N, and a line on standard error says how many such stations there are. Refusing would let one closed station rule the option out for the whole city. Is full right, given that it leaves no dock for an early return?
 2. **The fleet or `--moves` is too small.** The run is refused with 1, says how many bikes or moves are needed, and prints no plan. Would a list that gets as near as it can be better? If so, which stations should go short?
 
+Only plain spaces and tabs are dropped beside a quote, though other kinds don't count around an unquoted cell. So a no-break or zero-width space after a closing quote is refused, and one before an opening quote makes the quotes part of the cell: a figure is then refused, and a name keeps its quotes. Should every kind of space be dropped there?
+
 ## Rules that must always hold
 1. A station never holds fewer than zero bikes or more than its working docks.
 2. Bikes assigned plus bikes left in the depot equal the fleet.
@@ -16,6 +18,7 @@
 8. The crew can always do tonight's work as printed. It needs no more moves than allowed, leaves each station between zero and its working docks, and the morning's stations and depot add up to the fleet.
 9. No other work that keeps rules 8 and 10 does better, counting `--worth` for each move. With no limit and a worth of 0, it disappoints exactly as few riders as the recommended division, so long as that division keeps rule 10.
 10. Tonight's work leaves every station with at least the bikes that `--at-least` asks for, or full if it has fewer working docks than that.
+11. Line ends, and spaces around cells, never change the plan.
 
 ## Other rules
 - In the recommended division, a bike that helps nowhere stays in the depot, even if there's a dock for it.
@@ -27,12 +30,13 @@
 - Stations are printed in the order, and with the spelling, of the stations file.
 - Names of stations and columns match whatever their case and the spaces around them. Accents count.
 - Spaces around any cell are dropped. Wherever spaces don't count, nor do zero-width ones.
+- Plain spaces before an opening quote or after a closing one are dropped, and so are tabs unless they're the separator. In a cell that doesn't begin with a quote, a quote is an ordinary character. One that does must close it on its line, with no other text after it.
 - Columns may come in any order. One that's read is refused if the header has it twice. Other columns are ignored, even if their names repeat.
 - A row is one line. A cell with a line break in it is refused by the line on which it begins, even in the header, in a column that's ignored or in a row that's otherwise blank.
 - A line ends at an LF together with any CRs just before it, or else at a CR. One file may mix them, and messages number the lines that way. Other characters, such as U+2028, don't end a line.
 - Blank rows are ignored, above the header too. A row is blank if it has only spaces and separators.
 - Any other row needs exactly one cell for each column of the header, counting those that are ignored.
-- The separator is whichever of comma, semicolon, tab and bar finds the needed columns in the header.
+- The separator is whichever of comma, semicolon, tab and bar finds the needed columns in the header. If tab and another both do, it's the other.
 - Every station needs a row for every time in the chances file. A missing row is refused, and isn't taken for a quiet period.
 - Times put the periods in order. They needn't be evenly spaced, so a period that every station lacks isn't refused.
 - Periods don't run past midnight, and 00:00 is the earliest time. Two neighbouring periods that start more than twelve hours apart are refused, after any other mistake in the chances, and before any in the count.

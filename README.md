@@ -87,7 +87,9 @@ All are CSV in UTF-8, with a header. Semicolons and decimal commas, as a Spanish
 
 Lines may end in LF, CR LF, CR CR LF or a lone CR, even within one file, and the last needs no end.
 
-A row is one line. A cell with a line break in it is refused, even in a column that isn't read, so **a spreadsheet with notes of several lines is refused** until each is put on one line. So is a lone `"` that's typed as a ditto mark. Quoted cells on one line are fine.
+A row is one line. A cell with a line break in it is refused, even in a column that isn't read, so **a spreadsheet with notes of several lines is refused** until each is put on one line. So is a lone `"` that's typed as a ditto mark.
+
+Quoted cells on one line are fine, and may have plain spaces or tabs around them, but no other text. In a cell that doesn't begin with a quote, such as `26" wheels`, a quote is an ordinary character.
 
     station,working_docks
     Ópera,4

@@ -26,7 +26,8 @@ pub Lines is Iterator {
 pub type Reader { lines: Lines, parser: csv.LineReader }
 
 pub fn Reader.new(text: Str, separator: csv.Separator) -> Reader {
-  options = csv.Options { separator, max_row_bytes: system.no_limit }
+  leniency = csv.Leniency { quotes: :allow_bare, trim_around_quotes: true }
+  options = csv.Options { separator, leniency, max_row_bytes: system.no_limit }
   Reader { lines: Lines(text), parser: csv.line_reader_with(options) }
 }
 

@@ -17,7 +17,8 @@ fn mistake_from(error: csv.ParseError) -> Mistake {
   Mistake { line: error.line, message: "{error.kind.message()}" }
 }
 
-const separators: List<csv.Separator> = [',', ';', '\t', '|']
+// The first wins a tie. Tab is last, since tabs may also be the spaces around another separator.
+const separators: List<csv.Separator> = [',', ';', '|', '\t']
 const any_separator = ascii_set_where(byte => separators.any(separator => separator == byte))
 
 // A file's header, as the keys of its names, and the row that was read last.

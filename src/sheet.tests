@@ -246,6 +246,11 @@ test "a tab that's the separator isn't dropped beside a quote" {
   expect read_all("a\tnota\tb\n \"Sol\" \t\t \"2\"") == [("Sol", "2")]
 }
 
+test "tabs around a header's names aren't taken for its separator" {
+  between = each(",", ";", "|")
+  expect read_all("a\t{between}\tb\nSol{between}2") == [("Sol", "2")]
+}
+
 test "only plain spaces and tabs are dropped beside a quote" {
   expect read_all("a,b\n\u{a0}\"Sol\",2") == [("\"Sol\"", "2")]
   expect read_all("a,b\n\"Sol\"\u{a0},2") fails Mistake { line: some(2), .. }
