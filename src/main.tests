@@ -822,3 +822,46 @@ test "a station with too few docks for the minimum is left full, with a warning"
       == CommandResult { ..plan_and_work(town, "--fleet 5 --brief", work), stderr }
   })
 }
+
+test "each station with too few docks is named, and a closed one isn't called full" with scenarios {
+  town = Town {
+    stations: "station,working_docks\nSol,2\nColón,0\nAtocha,5\n",
+    chances: """
+      station,time,rental,return
+      Sol,08:00,0,0.9
+      Colón,08:00,0.1,0.1
+      Atocha,08:00,0.5,0
+      """,
+  }
+
+  counts = "station,bikes\nSol,0\nColón,0\nAtocha,0\n"
+  stdout = """
+    Recommended division
+    Station       Docks  Bikes  No bike  No dock   Total
+    Sol               2      0   0.0000   0.0000  0.0000
+    Colón             0      0   0.1000   0.1000  0.2000
+    Atocha            5      1   0.0000   0.0000  0.0000
+    All stations      7      1   0.1000   0.1000  0.2000
+
+    Fleet of 5: 1 at stations, 4 in the depot
+
+    Tonight's work
+    Station  Now  Collect  Drop  Morning
+    Sol        0        0     2        2
+    Atocha     0        0     3        3
+
+    Moves: 5 (0 collected, 5 dropped)
+    Depot: 5 now, 0 in the morning
+    Disappointments: 0.7000 without the work, 1.1000 with it
+
+    """
+  stderr = """
+    bikes-at-dawn: "Sol" has 2 working docks, too few for --at-least, so it's left full
+    bikes-at-dawn: "Colón" has 0 working docks, too few for --at-least, so it gets no bikes
+
+    """
+  with_tool(() => {
+    expect run_tonight(town, counts, "--fleet 5 --brief --at-least 3")
+      == CommandResult { stdout, stderr }
+  })
+}
