@@ -865,3 +865,35 @@ test "each station with too few docks is named, and a closed one isn't called fu
       == CommandResult { stdout, stderr }
   })
 }
+
+type FewDocks = Int where 0 <= it <= 4
+
+test "the warnings name just the stations that the crew leaves short, in order" (
+  docks: [FewDocks; 4],
+  at_least: FewDocks,
+) with scenarios {
+  names = ["Sol", "Ópera", "Atocha", "Colón"]
+  town = Town {
+    stations: "station,working_docks\n"
+      + List.filled_by(4, at => "{names[at]},{docks[at]}\n").join(""),
+    chances: "station,time,rental,return\n" + names.map(name => "{name},08:00,0.1,0.2\n").join(""),
+  }
+
+  counts = "station,bikes\n" + names.map(name => "{name},0\n").join("")
+  with_tool(() => {
+    outcome = run_tonight(town, counts, "--fleet 16 --brief --at-least {at_least}")
+    (_, some(work)) = outcome.stdout.cut_text("Tonight's work") else panic("there's no list")
+    var warnings = outcome.stderr.lines()
+    for at, name in names {
+      row = work.lines().first_where(line => line.starts_with(name))
+      morning = if row is some(listed) { listed.words().last()?.to_int() } else { 0 }
+      if morning is some(bikes) and bikes >= at_least { continue }
+      expect not warnings.is_empty()
+      warning = warnings.remove(0)
+      expect warning.contains("\"{name}\" has {docks[at]} working dock")
+      expect warning.contains("full") == (morning != 0)
+    }
+
+    expect outcome.exit_code == 0 and warnings.is_empty()
+  })
+}
