@@ -1,10 +1,6 @@
 # Notes
 
 ## Open questions
-`--at-least N` asks for N bikes at every station, and doesn't say what to do when no crew could manage that. Rules 1 and 8 come first, so for now:
-1. **A station has fewer than N working docks.** It's left full, the others get their N, and a line on standard error says how many such stations there are. Refusing would let one closed station rule the option out for the whole city. Is full right, given that it leaves no dock for an early return?
-2. **The fleet or `--moves` is too small.** The run is refused with 1, says how many bikes or moves are needed, and prints no plan. Would a list that gets as near as it can be better? If so, which stations should go short?
-
 Only plain spaces and tabs are dropped beside a quote, though other kinds don't count around an unquoted cell. So a no-break or zero-width space after a closing quote is refused, and one before an opening quote makes the quotes part of the cell: a figure is then refused, and a name keeps its quotes. Should every kind of space be dropped there?
 
 ## Rules that must always hold
@@ -52,7 +48,8 @@ Only plain spaces and tabs are dropped beside a quote, though other kinds don't 
 - A night's moves are the larger of the bikes collected from stations and the bikes dropped at them. No station has both. The depot takes any number, and gives only what it holds.
 - A move saves what collecting its bike and dropping it save together, and one that saves exactly `--worth` isn't made, unless `--at-least` needs it.
 - A station is brought up to `--at-least` whatever that costs, with the bikes that are missed least, at stations or in the depot. Those moves count toward `--moves`. The curves and the recommended division take no account of it.
-- If both the fleet and `--moves` are too small for `--at-least`, the fleet is reported.
+- Each station with too few working docks for `--at-least` gets a line on standard error after the plan, even if it's full already. A run that's refused has no such lines.
+- If the fleet or `--moves` is too small for `--at-least`, the run is refused with 1. If both are, the fleet is reported.
 - Of equally good work, the one with the fewest moves wins, then the one with the fewest bikes at stations, and then the one with the most bikes at the first-listed station, at the second, and so on.
 - `--worth` is written as a chance is, so it may have a decimal comma or an exponent, and its digits past the 18th place are dropped.
 - `--moves`, `--worth` and `--at-least` are refused without `--tonight`, even if they're 0.

@@ -78,7 +78,7 @@ The curves and the division stay as they are, so the division may still show few
 
 No station is collected down to fewer than N. One that has fewer is brought up, even if that saves no more than `--worth` or disappoints more riders, so the figure with the work may be higher than the one without it. The bikes come from wherever they're missed least, and their moves count toward `--moves`.
 
-- **A station with fewer than N working docks is left full,** and a line on standard error says how many there are.
+- **A station with fewer than N working docks gets as many bikes as fit.** Each has a line on standard error with its name and its working docks, in the order of the stations file.
 - **If the fleet or `--moves` is too small, no plan is printed.** The message says how many bikes or moves are needed.
 
 ## The files
@@ -177,7 +177,7 @@ The proofs are about the plans that are printed, and about the single checks bel
 - Dropping the spaces around a cell, and which names match: case and outer spaces don't count, and accents do.
 - That a valid header or row is accepted, and that a chance outside 0 to 1 gets a message. Generated cities are read from shuffled rows, and again with a row lost or repeated.
 - That a valid count file is accepted, and that one with a repeated station is refused.
-- Reading the options and the files, the words and numbers of each refusal, the warning about stations with too few docks, and which exit code each failure gets.
+- Reading the options and the files, the words and numbers of each refusal, the warnings about stations with too few docks, and which exit code each failure gets.
 - Lining up the tables, each curve's title, and who wins a tie, apart from the rules on the fewest bikes out in the division and the fewest moves in the work. The work is compared with trying every morning in generated cities of four stations, with all three rules for ties, and each `--at-least` from 0 to 5.
 - That `turned_away` means what the spec does. Curves are compared with playing out every possible morning at small stations. test/large_city.py, which needs Python 3, gives the built program 600 stations in shuffled rows, first with chances to four places, and then with unrounded ones and a station of 1000 docks. It checks every cell of the division, and up to two stocks on each curve, against a separate model. For the first city it also checks three nights' work: with no limit, with 1,000 moves, and with 1,000 moves and `--at-least 3`.
 

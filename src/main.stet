@@ -188,10 +188,13 @@ fn run(options: Options) {
 
 // The crew's list has no place to say that a station was left with fewer bikes than were asked for.
 fn warn_of_small_stations(work: Work) {
-  count = work.plan.city.stations.count(each => each.docks < work.night.at_least)
-  if count == 0 { return }
-  stations = count.with_noun("station is", "stations are")
-  io.print_error("bikes-at-dawn: {stations} left full, with too few working docks for --at-least")
+  for small in work.plan.city.stations {
+    if small.docks >= work.night.at_least { continue }
+    docks = small.docks.with_noun("working dock", "working docks")
+    outcome = if small.docks == 0 { "it gets no bikes" } else { "it's left full" }
+    warning = "\"{small.name}\" has {docks}, too few for --at-least, so {outcome}"
+    io.print_error("bikes-at-dawn: {system.unquoted_line(warning)}")
+  }
 }
 
 fn print_plan(plan: Plan, work: Work?, is_brief: Bool) {

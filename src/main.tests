@@ -797,11 +797,17 @@ test "a station with too few docks for the minimum is left full, with a warning"
     Depot: 1 now, 1 in the morning
     """
   from_depot = "\nMoves: 1 (0 collected, 1 dropped)\nDepot: 1 now, 0 in the morning"
+  warnings = [
+    `"Sol" has 0 working docks, too few for --at-least, so it gets no bikes`,
+    `"Colón" has 1 working dock, too few for --at-least, so it's left full`,
+    `"Retiro" has 2 working docks, too few for --at-least, so it's left full`,
+    `"Prado" has 2 working docks, too few for --at-least, so it's left full`,
+  ]
   (at_least, source, stations) = each(
-    ("1", from_prado, "1 station is"),
-    ("2", from_depot, "2 stations are"),
-    ("3", from_depot, "4 stations are"),
-    ("99999999999999999999", from_depot, "4 stations are"),
+    ("1", from_prado, 1),
+    ("2", from_depot, 2),
+    ("3", from_depot, 4),
+    ("99999999999999999999", from_depot, 4),
   )
 
   town = Town {
@@ -816,7 +822,7 @@ test "a station with too few docks for the minimum is left full, with a warning"
     {source}
     Disappointments: 1.0000 without the work, 0.5000 with it
     """
-  stderr = "bikes-at-dawn: {stations} left full, with too few working docks for --at-least\n"
+  stderr = warnings[..stations].map(warning => "bikes-at-dawn: {warning}\n").join("")
   with_tool(() => {
     expect run_tonight(town, counts, "--fleet 5 --brief --worth 1 --at-least {at_least}")
       == CommandResult { ..plan_and_work(town, "--fleet 5 --brief", work), stderr }
