@@ -53,7 +53,7 @@ After the division, it lists the stations whose stock should change, or says `No
 A move carries one bike from a station or the depot to another station or the depot.
 
 - `--moves N` allows at most N moves. Without it there's no limit.
-- `--worth W` is the riders that a move must save to be worth making. It's written as a chance is, from 0 to 1, and is 0 if not given. A move that saves exactly W isn't made.
+- `--worth W` is the riders that a move must save to be worth making. It's written as a chance is, from 0 to 1, and is 0 if not given. A move that saves exactly W isn't made. **Use `--worth 0.0001`** to skip moves that save too little to show in four decimal places.
 - `--at-least N` leaves at least N bikes at every station, as below. It's a whole number, and is 0 if not given.
 
 All three need `--tonight`. Of the work that they allow, the one that's chosen has the least expected disappointments plus W for each move. A tie goes to the fewest moves, then to the fewest bikes at stations, and then to the most bikes at the first-listed station, at the second, and so on. So a bike that does no harm stays where it stands unless it's wanted elsewhere, and then it's used before one from the depot.
@@ -172,12 +172,13 @@ The proofs are about the plans that are printed, and about the single checks bel
 
 ## What's only tested
 
-- Finding a file's separator, header, rows and cells, and ignoring blank rows and other columns. In generated files with quotes and line breaks in their notes, every line is read, or the first that can't be is named. Line breaks in the header and in blank rows are tried too.
+- Finding a file's lines, separator, header, rows and cells, and ignoring blank rows and other columns. In generated files with mixed line ends, and with quotes and line breaks in their notes, every line is read, or the first that can't be is named. Line breaks in the header and in blank rows are tried too.
+- That line ends, and spaces around cells, never change the plan. Generated files give the same cells with any run of CRs and LFs between their rows, and with spaces, tabs and quotes around each cell.
 - Reading a cell as a chance or a time. Generated rows are written with each separator and read back. Long chances are compared with exact division, and every text of up to five characters from `019.+-eE` and a space with the library's reading of it.
 - Dropping the spaces around a cell, and which names match: case and outer spaces don't count, and accents do.
 - That a valid header or row is accepted, and that a chance outside 0 to 1 gets a message. Generated cities are read from shuffled rows, and again with a row lost or repeated.
 - That a valid count file is accepted, and that one with a repeated station is refused.
-- Reading the options and the files, the words and numbers of each refusal, the warnings about stations with too few docks, and which exit code each failure gets.
+- Reading the options and the files, refusing a second `--tonight`, the words and numbers of each refusal, the warnings about stations with too few docks, and which exit code each failure gets.
 - Lining up the tables, each curve's title, and who wins a tie, apart from the rules on the fewest bikes out in the division and the fewest moves in the work. The work is compared with trying every morning in generated cities of four stations, with all three rules for ties, and each `--at-least` from 0 to 5.
 - That `turned_away` means what the spec does. Curves are compared with playing out every possible morning at small stations. test/large_city.py, which needs Python 3, gives the built program 600 stations in shuffled rows, first with chances to four places, and then with unrounded ones and a station of 1000 docks. It checks every cell of the division, and up to two stocks on each curve, against a separate model. For the first city it also checks three nights' work: with no limit, with 1,000 moves, and with 1,000 moves and `--at-least 3`.
 
