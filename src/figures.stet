@@ -34,6 +34,8 @@ pub fn read_stations(text: Str) -> StationList {
 
   var sheet = Sheet(text, ["station", "working_docks"]), listed = StationList {}
   while sheet.next_row() {
+    invariant Sheet.next_row.calls.size == listed.stations.size
+
     name = sheet.text("station")
     if listed.positions.put(unicode.name_key(name), listed.stations.size) is not none {
       fail sheet.mistake("\"{name}\" is listed twice")
@@ -121,6 +123,9 @@ fn read_timetable(text: Str, listed: StationList) -> Timetable {
   var sheet = Sheet(text, ["station", "time", "rental", "return"], optional: ["nothing"])
   var timetable = Timetable()
   while sheet.next_row() {
+    invariant Sheet.next_row.calls.size == timetable.rows.size
+    invariant read_row.calls.map(call => call.result) == timetable.rows.map(row => some(row))
+
     row = read_row(sheet, listed)
     if not timetable.add(row) {
       fail sheet.mistake("\"{sheet.text("station")}\" already has a row for {row.start}")
