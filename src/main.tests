@@ -1,27 +1,17 @@
 // These tests run the real main on a simulated machine.
 import server/scenarios { CommandResult, run_command, start_command, write_file }
-
-const station_sheet = "station;working_docks\nÓpera;1\nSol;2\n"
-const chance_sheet = """
-  station,time,rental,return,nothing
-  Ópera,07:00,0.5,0.2,0.3
-  Ópera,07:01,0.5,0.2,0.3
-  Sol,07:01,0,1,0
-  Sol,07:00,0.6,0,0.4
-  """
-
-fn with_tool(scene: fn()) {
-  scenarios.run(
-    main,
-    autostart: false,
-    files: [("s.csv", station_sheet), ("c.csv", chance_sheet)],
-    scene,
-  )
+import ./command/towns {
+  Town, only_sol, three_stations, three_stations_count, two_idle_stations, two_stations,
+  worked_by_hand,
 }
+
+fn with_tool(scene: fn()) { scenarios.run(main, autostart: false, scene) }
 
 fn refused(exit_code: u8, message: Str) -> CommandResult {
   CommandResult { exit_code, stderr: "bikes-at-dawn: {message}\n" }
 }
+
+const line_break = "a cell has a line break in it, or a quote that isn't closed on its line"
 
 test "it prints each curve and then the division, as worked by hand" with scenarios {
   curves = """
@@ -46,15 +36,15 @@ test "it prints each curve and then the division, as worked by hand" with scenar
     Fleet of 1: 1 at stations, 0 in the depot
     """
   with_tool(() => {
-    expect run_command("--fleet 1 s.csv c.csv")
-      == CommandResult { stdout: "{curves}\n\n{division}\n" }
-    expect run_command("--fleet 1 --brief s.csv c.csv") == CommandResult { stdout: "{division}\n" }
-    expect run_command("--fleet 9 s.csv c.csv").stdout.ends_with("2 at stations, 7 in the depot\n")
+    expect worked_by_hand.run("--fleet 1") == CommandResult { stdout: "{curves}\n\n{division}\n" }
+    expect worked_by_hand.run("--fleet 1 --brief") == CommandResult { stdout: "{division}\n" }
+    expect worked_by_hand.run("--fleet 9").stdout.ends_with("2 at stations, 7 in the depot\n")
   })
 }
 
 test "a mistake in the figures names its file, and prints no plan" with scenarios {
   with_tool(() => {
+    worked_by_hand.save()
     write_file("bad.csv", "station,time,rental,return\nSol,07:00,25,0\n")
     expect run_command("--fleet 1 bad.csv c.csv")
       == refused(1, `bad.csv: the header has no column "working_docks"`)
@@ -64,18 +54,18 @@ test "a mistake in the figures names its file, and prints no plan" with scenario
 }
 
 test "a lost or a repeated row prints no plan" with scenarios {
+  lost = Town { ..worked_by_hand, chances: worked_by_hand.chances.replace("Sol,07:01,0,1,0", "") }
+  repeated = Town { ..worked_by_hand, chances: "{worked_by_hand.chances}\nSol,07:01,0,1,0" }
   with_tool(() => {
-    write_file("c.csv", chance_sheet.replace("Sol,07:01,0,1,0", ""))
-    expect run_command("--fleet 1 s.csv c.csv")
-      == refused(1, `c.csv: "Sol" has no row for 07:01:00`)
-    write_file("c.csv", "{chance_sheet}\nSol,07:01,0,1,0")
-    expect run_command("--fleet 1 s.csv c.csv")
+    expect lost.run("--fleet 1") == refused(1, `c.csv: "Sol" has no row for 07:01:00`)
+    expect repeated.run("--fleet 1")
       == refused(1, `c.csv: line 6: "Sol" already has a row for 07:01:00`)
   })
 }
 
 test "a file that can't be read exits with 2" with scenarios {
   with_tool(() => {
+    worked_by_hand.save()
     expect run_command("--fleet 1 s.csv x") == refused(2, "x: no such file or folder")
     write_file("latin1.csv", concat(["station,working_docks\n", [0xd3], "pera,1\n"]))
     expect run_command("--fleet 1 latin1.csv c.csv")
@@ -86,28 +76,19 @@ test "a file that can't be read exits with 2" with scenarios {
 test "the fleet has to be given, as a whole number from 0 up" with scenarios {
   fleet = each("", "--fleet -1", "--fleet 2.5", "--fleet 99999999999999999999")
   with_tool(() => {
-    outcome = run_command("{fleet} s.csv c.csv")
+    outcome = worked_by_hand.run(fleet)
     expect outcome.exit_code == 2 and outcome.stdout == "" and outcome.stderr.contains("--fleet")
   })
 }
 
 test "a reader that goes away ends the tool with 141" with scenarios {
   with_tool(() => {
+    worked_by_hand.save()
     process = start_command("--fleet 1 s.csv c.csv")
     process.close_output()
     expect process.wait_for_exit(1m) == 141
   })
 }
-
-// Runs the tool on these files in place of the usual two.
-fn run_on(stations: Str, chances: Str, options: Str = "--fleet 3 --brief") -> CommandResult {
-  write_file("s.csv", stations)
-  write_file("c.csv", chances)
-  run_command("{options} s.csv c.csv")
-}
-
-const only_sol = "station,working_docks\nSol,3\n"
-const line_break = "a cell has a line break in it, or a quote that isn't closed on its line"
 
 test "ditto marks don't swallow the row between them" with scenarios {
   chances = """
@@ -117,18 +98,19 @@ test "ditto marks don't swallow the row between them" with scenarios {
     Sol,08:02,0.9,0,"
     Sol,08:03,0,0.5,
     """
+  unmarked = only_sol(chances.replace("\"", ""))
   with_tool(() => {
-    expect run_on(only_sol, chances) == refused(1, "c.csv: line 3: {line_break}")
-    expect run_on(only_sol, chances.replace("\"", "")).stdout
-      .contains("Sol               3      3   0.0000   0.0025  0.0025\n")
+    expect only_sol(chances).run() == refused(1, "c.csv: line 3: {line_break}")
+    expect unmarked.run().stdout.contains("Sol               3      3   0.0000   0.0025  0.0025\n")
   })
 }
 
 test "a spreadsheet's note of two lines is refused on the first of them" with scenarios {
   stations = "station;working_docks;nota\r\nSol;3;\r\n\r\nÓpera;4;\"obras\r\nhasta mayo\"\r\n"
   chances = "station;time;rental;return\r\nSol;08:00;0,5;0\r\nÓpera;08:00;0,5;0\r\n"
+  town = Town { stations, chances }
   with_tool(() => {
-    expect run_on(stations, chances) == refused(1, "s.csv: line 4: {line_break}")
+    expect town.run() == refused(1, "s.csv: line 4: {line_break}")
   })
 }
 
@@ -149,8 +131,9 @@ test "quoted cells on one line are read, for the largest station too" with scena
 
     Fleet of 3: 3 at stations, 0 in the depot
     """
+  town = Town { stations: "station,working_docks\nSol,3\nAtocha,1000\n", chances }
   with_tool(() => {
-    expect run_on("{only_sol}Atocha,1000\n", chances) == CommandResult { stdout: "{division}\n" }
+    expect town.run() == CommandResult { stdout: "{division}\n" }
   })
 }
 
@@ -158,9 +141,11 @@ test "a station may have 1000 docks, and a larger count is refused by its line" 
   docks = each("1001", "22222222", "100000000000", "99999999999999999999")
   chances = "station,time,rental,return\nSol,08:00,0.5,0\nAtocha,08:00,0.2,0.1\n"
   wanted = "a whole number from 0 to 1000"
+  largest = Town { stations: "station,working_docks\nSol,3\nAtocha,1000\n", chances }
+  too_large = Town { stations: "station,working_docks\nSol,3\nAtocha,{docks}\n", chances }
   with_tool(() => {
-    expect run_on("{only_sol}Atocha,1000\n", chances).exit_code == 0
-    expect run_on("{only_sol}Atocha,{docks}\n", chances)
+    expect largest.run().exit_code == 0
+    expect too_large.run()
       == refused(1, "s.csv: line 3: working_docks is \"{docks}\", but must be {wanted}")
   })
 }
@@ -169,7 +154,7 @@ test "a chance that's only just above 1 is refused by its line" with scenarios {
   above = "1.0000000000000000001"
   chances = "station,time,rental,return\nSol,08:00,0.0016199668920699089,0\nSol,08:01,{above},0\n"
   with_tool(() => {
-    expect run_on(only_sol, chances)
+    expect only_sol(chances).run()
       == refused(1, "c.csv: line 3: rental is \"{above}\", but must be a chance from 0 to 1")
   })
 }
@@ -203,8 +188,9 @@ test "chances as a script writes them are planned from their first 18 places" wi
 
     Fleet of 3: 1 at stations, 2 in the depot
     """
+  town = Town { stations, chances }
   with_tool(() => {
-    expect run_on(stations, chances, "--fleet 3") == CommandResult { stdout: "{plan}\n" }
+    expect town.run("--fleet 3") == CommandResult { stdout: "{plan}\n" }
   })
 }
 
@@ -231,7 +217,7 @@ test "rounded chances are planned as they're written" with scenarios {
     Fleet of 3: 2 at stations, 1 in the depot
     """
   with_tool(() => {
-    expect run_on(only_sol, chances, "--fleet 3") == CommandResult { stdout: "{plan}\n" }
+    expect only_sol(chances).run("--fleet 3") == CommandResult { stdout: "{plan}\n" }
   })
 }
 
@@ -243,18 +229,16 @@ test "chances that are out by more than a thousandth are refused by their line" 
     """
   message = "rental, return and nothing must add up to between 0.999 and 1.001"
   with_tool(() => {
-    expect run_on(only_sol, chances) == refused(1, "c.csv: line 3: {message}")
+    expect only_sol(chances).run() == refused(1, "c.csv: line 3: {message}")
   })
 }
-
-const one_dock = "station,working_docks\nSol,1\n"
 
 test "periods on both sides of midnight print no plan" with scenarios {
   chances = "station,time,rental,return\nSol,23:59,0.9,0\nSol,00:00,0,0.9\n"
   message = "the neighbouring periods at 00:00:00 and 23:59:00 start more than twelve hours apart, "
     + "and periods can't run past midnight"
   with_tool(() => {
-    expect run_on(one_dock, chances, "--fleet 1") == refused(1, "c.csv: {message}")
+    expect only_sol(chances, docks: 1).run("--fleet 1") == refused(1, "c.csv: {message}")
   })
 }
 
@@ -274,75 +258,13 @@ test "periods may fill the day, and be exactly twelve hours apart" with scenario
     Fleet of 1: 1 at stations, 0 in the depot
     """
   with_tool(() => {
-    expect run_on(one_dock, chances, "--fleet 1") == CommandResult { stdout: "{plan}\n" }
+    expect only_sol(chances, docks: 1).run("--fleet 1") == CommandResult { stdout: "{plan}\n" }
   })
-}
-
-data Town { stations: Text, chances: Text }
-
-const three_stations = Town {
-  stations: "station,working_docks\nLavapiés,5\nÓpera,4\nNuevos Ministerios,3\n",
-  chances: """
-    station,time,rental,return,nothing
-    Lavapiés,08:00,0.50,0.10,0.40
-    Lavapiés,08:01,0.60,0.10,0.30
-    Lavapiés,08:02,0.70,0.05,0.25
-    Lavapiés,08:03,0.70,0.05,0.25
-    Lavapiés,08:04,0.60,0.10,0.30
-    Lavapiés,08:05,0.40,0.20,0.40
-    Ópera,08:00,0.30,0.20,0.50
-    Ópera,08:01,0.40,0.30,0.30
-    Ópera,08:02,0.40,0.40,0.20
-    Ópera,08:03,0.35,0.40,0.25
-    Ópera,08:04,0.30,0.30,0.40
-    Ópera,08:05,0.20,0.30,0.50
-    Nuevos Ministerios,08:00,0.05,0.40,0.55
-    Nuevos Ministerios,08:01,0.05,0.50,0.45
-    Nuevos Ministerios,08:02,0.10,0.70,0.20
-    Nuevos Ministerios,08:03,0.10,0.80,0.10
-    Nuevos Ministerios,08:04,0.10,0.70,0.20
-    Nuevos Ministerios,08:05,0.20,0.50,0.30
-    """,
-}
-
-const two_stations = Town {
-  stations: "station,working_docks\nSol,2\nAtocha,2\n",
-  chances: """
-    station,time,rental,return
-    Sol,08:00,0.5,0
-    Sol,08:01,0.5,0
-    Atocha,08:00,0,0.8
-    Atocha,08:01,0,0.5
-    """,
-}
-
-const two_idle_stations = Town {
-  stations: "station,working_docks\nSol,2\nColón,2\nRetiro,2\nPrado,2\n",
-  chances: """
-    station,time,rental,return
-    Sol,08:00,0.5,0
-    Colón,08:00,0.5,0
-    Retiro,08:00,0,0
-    Prado,08:00,0,0
-    """,
-}
-
-fn run_tonight(town: Town, counts: Str, options: Str) -> CommandResult {
-  write_file("t.csv", counts)
-  run_on(town.stations, town.chances, "{options} --tonight t.csv")
-}
-
-// What a night's run should print: the plan that `options` gives without --tonight, then `work`.
-fn plan_and_work(town: Town, options: Str, work: Str) -> CommandResult {
-  plan = run_on(town.stations, town.chances, options)
-  expect plan.exit_code == 0
-  CommandResult { stdout: "{plan.stdout}\nTonight's work\n{work}\n" }
 }
 
 test "with no limit, the work reaches the recommended division" with scenarios {
   limit =
     each("", "--moves 4", "--moves +5", "--moves 99999999999999999999", "--worth 0", "--at-least 0")
-  counts = "station,bikes\nLavapiés,0\nÓpera,3\nNuevos Ministerios,2\n"
   work = """
     Station             Now  Collect  Drop  Morning
     Lavapiés              0        0     4        4
@@ -354,8 +276,8 @@ test "with no limit, the work reaches the recommended division" with scenarios {
     Disappointments: 6.0194 without the work, 1.4708 with it
     """
   with_tool(() => {
-    expect run_tonight(three_stations, counts, "--fleet 6 --brief {limit}")
-      == plan_and_work(three_stations, "--fleet 6 --brief", work)
+    expect three_stations.run_tonight(three_stations_count, "--fleet 6 --brief {limit}")
+      == three_stations.plan_and_work("--fleet 6 --brief", work)
   })
 }
 
@@ -372,8 +294,8 @@ test "with too few moves, those that matter most are made" with scenarios {
     Disappointments: 6.0194 without the work, 1.8819 with it
     """
   with_tool(() => {
-    expect run_tonight(three_stations, counts, "--fleet 6 --brief --moves 3")
-      == plan_and_work(three_stations, "--fleet 6 --brief", work)
+    expect three_stations.run_tonight(counts, "--fleet 6 --brief --moves 3")
+      == three_stations.plan_and_work("--fleet 6 --brief", work)
   })
 }
 
@@ -391,8 +313,8 @@ test "a move that saves exactly its worth isn't made, and the curves still come 
     Disappointments: 1.5500 without the work, 0.4000 with it
     """
   with_tool(() => {
-    expect run_tonight(two_stations, counts, "--fleet 3 --worth {worth}")
-      == plan_and_work(two_stations, "--fleet 3", work)
+    expect two_stations.run_tonight(counts, "--fleet 3 --worth {worth}")
+      == two_stations.plan_and_work("--fleet 3", work)
   })
 }
 
@@ -409,8 +331,8 @@ test "an idle bike is used before the depot's, and ties favor the first-listed s
     Disappointments: 1.0000 without the work, 0.5000 with it
     """
   with_tool(() => {
-    expect run_tonight(two_idle_stations, counts, "--fleet 3 --brief --moves 1")
-      == plan_and_work(two_idle_stations, "--fleet 3 --brief", work)
+    expect two_idle_stations.run_tonight(counts, "--fleet 3 --brief --moves 1")
+      == two_idle_stations.plan_and_work("--fleet 3 --brief", work)
   })
 }
 
@@ -424,8 +346,8 @@ test "a bike that does no harm stays where it stands" with scenarios {
     Disappointments: 0.0000 without the work, 0.0000 with it
     """
   with_tool(() => {
-    expect run_tonight(two_idle_stations, counts, "--fleet 6 --brief")
-      == plan_and_work(two_idle_stations, "--fleet 6 --brief", work)
+    expect two_idle_stations.run_tonight(counts, "--fleet 6 --brief")
+      == two_idle_stations.plan_and_work("--fleet 6 --brief", work)
   })
 }
 
@@ -450,8 +372,8 @@ test "a bike that does harm goes to the depot, if that's worth a move" with scen
     Disappointments: 1.8000 without the work, 0.3000 with it
     """
   with_tool(() => {
-    expect run_tonight(town, counts, "--fleet 6 --brief --moves 5 --worth 0.3")
-      == plan_and_work(town, "--fleet 6 --brief", work)
+    expect town.run_tonight(counts, "--fleet 6 --brief --moves 5 --worth 0.3")
+      == town.plan_and_work("--fleet 6 --brief", work)
   })
 }
 
@@ -484,7 +406,7 @@ test "lines may end in a CR or in CR CR LF, in all three files" with scenarios {
     Disappointments: 2.1100 without the work, 0.1800 with it
     """
   with_tool(() => {
-    expect run_tonight(town, "station,bikes\nSol,0\rÓpera,4\r\n", "--fleet 4 --brief")
+    expect town.run_tonight("station,bikes\nSol,0\rÓpera,4\r\n", "--fleet 4 --brief")
       == CommandResult { stdout: "{sol_and_opera}\n{work}\n" }
   })
 }
@@ -492,8 +414,9 @@ test "lines may end in a CR or in CR CR LF, in all three files" with scenarios {
 test "a mistake's line is counted across mixed line ends" with scenarios {
   chances = "station,time,rental,return\r\r\nSol,08:00,0.6,0.1\rSol,08:01,0.5,0.2\r\r\n"
     + "Ópera,08:00,1.5,0.7\r\nÓpera,08:01,0.3,0.4\n"
+  town = Town { stations: "station,working_docks\nSol,2\nÓpera,4\n", chances }
   with_tool(() => {
-    expect run_on("station,working_docks\nSol,2\nÓpera,4\n", chances, "--fleet 4 --brief")
+    expect town.run("--fleet 4 --brief")
       == refused(1, `c.csv: line 4: rental is "1.5", but must be a chance from 0 to 1`)
   })
 }
@@ -516,8 +439,9 @@ test "spaces around quotes, and quotes inside a cell, are harmless" with scenari
      "Ópera"\t;08:00;0,1;0,7;
     Ópera;08:01;0,3;0,4;
     """
+  town = Town { stations, chances }
   with_tool(() => {
-    expect run_on(stations, chances, "--fleet 4 --brief") == CommandResult { stdout: sol_and_opera }
+    expect town.run("--fleet 4 --brief") == CommandResult { stdout: sol_and_opera }
   })
 }
 
@@ -530,7 +454,7 @@ test "a ditto mark is refused with a space before it too" with scenarios {
     Sol, 08:03, 0, 0.5,
     """
   with_tool(() => {
-    expect run_on(only_sol, chances) == refused(1, "c.csv: line 3: {line_break}")
+    expect only_sol(chances).run() == refused(1, "c.csv: line 3: {line_break}")
   })
 }
 
@@ -548,13 +472,14 @@ test "a mistake in the count names its file, and prints no plan" with scenarios 
   )
 
   with_tool(() => {
-    expect run_tonight(two_stations, "station,bikes\n{rows}", "--fleet {fleet} --brief")
+    expect two_stations.run_tonight("station,bikes\n{rows}", "--fleet {fleet} --brief")
       == refused(1, "t.csv: {message}")
   })
 }
 
 test "a count that can't be read exits with 2, before any figures are checked" with scenarios {
   with_tool(() => {
+    worked_by_hand.save()
     expect run_command("--fleet 1 --tonight x s.csv c.csv")
       == refused(2, "x: no such file or folder")
     expect run_command("--fleet 1 --tonight x c.csv c.csv")
@@ -565,6 +490,7 @@ test "a count that can't be read exits with 2, before any figures are checked" w
 test "a second count exits with 2, even if the first is missing or the same" with scenarios {
   first = each("north.csv", "south.csv", "missing.csv")
   with_tool(() => {
+    worked_by_hand.save()
     write_file("north.csv", "station,bikes\nSol,2\nÓpera,1\n")
     write_file("south.csv", "station,bikes\nSol,0\nÓpera,1\n")
     expect run_command("--fleet 4 --brief --tonight {first} --tonight south.csv s.csv c.csv")
@@ -574,7 +500,8 @@ test "a second count exits with 2, even if the first is missing or the same" wit
 
 test "a file that's named like the option isn't a second count" with scenarios {
   with_tool(() => {
-    write_file("--tonight", station_sheet)
+    worked_by_hand.save()
+    write_file("--tonight", worked_by_hand.stations)
     write_file("t.csv", "station,bikes\nSol,0\nÓpera,1\n")
     outcome = run_command("--fleet 4 --tonight t.csv -- --tonight c.csv")
     expect outcome.exit_code == 0
@@ -605,6 +532,7 @@ test "no file that's named is passed over, and the last of any other option coun
   typed: [Typed; 4],
 ) with scenarios {
   with_tool(() => {
+    worked_by_hand.save()
     write_file("north.csv", "station,bikes\nSol,2\nÓpera,0\n")
     write_file("south.csv", "station,bikes\nSol,0\nÓpera,0\n")
     outcome = run_typed(typed)
@@ -622,7 +550,7 @@ test "no file that's named is passed over, and the last of any other option coun
 test "a mistake in the chances is reported before one in the count" with scenarios {
   town = Town { ..two_stations, chances: "station,time,rental,return\n" }
   with_tool(() => {
-    expect run_tonight(town, "station,bikes\n", "--fleet 3")
+    expect town.run_tonight("station,bikes\n", "--fleet 3")
       == refused(1, "c.csv: there are no periods")
   })
 }
@@ -645,7 +573,7 @@ test "a bad limit, worth or minimum exits with 2" with scenarios {
 
   with_tool(() => {
     outcome =
-      run_tonight(two_stations, "station,bikes\nSol,1\nAtocha,2\n", "--fleet 3 {option}={value}")
+      two_stations.run_tonight("station,bikes\nSol,1\nAtocha,2\n", "--fleet 3 {option}={value}")
     expect outcome.exit_code == 2 and outcome.stdout == "" and outcome.stderr.contains(option)
   })
 }
@@ -653,20 +581,19 @@ test "a bad limit, worth or minimum exits with 2" with scenarios {
 test "a limit or a worth needs a count, even if it's 0" with scenarios {
   option = each("--moves 0", "--worth 0")
   with_tool(() => {
-    expect run_command("--fleet 1 {option} s.csv c.csv")
+    expect worked_by_hand.run("--fleet 1 {option}")
       == refused(2, "--moves and --worth need --tonight (see --help)")
   })
 }
 
 test "a minimum needs a count, even if it's 0" with scenarios {
   with_tool(() => {
-    expect run_command("--fleet 1 --at-least {each(0, 1)} s.csv c.csv")
+    expect worked_by_hand.run("--fleet 1 --at-least {each(0, 1)}")
       == refused(2, "--at-least needs --tonight (see --help)")
   })
 }
 
 test "no station is collected down to less than the minimum" with scenarios {
-  counts = "station,bikes\nLavapiés,0\nÓpera,3\nNuevos Ministerios,2\n"
   work = """
     Station             Now  Collect  Drop  Morning
     Lavapiés              0        0     4        4
@@ -678,13 +605,12 @@ test "no station is collected down to less than the minimum" with scenarios {
     Disappointments: 6.0194 without the work, 2.2897 with it
     """
   with_tool(() => {
-    expect run_tonight(three_stations, counts, "--fleet 6 --brief --at-least 1")
-      == plan_and_work(three_stations, "--fleet 6 --brief", work)
+    expect three_stations.run_tonight(three_stations_count, "--fleet 6 --brief --at-least 1")
+      == three_stations.plan_and_work("--fleet 6 --brief", work)
   })
 }
 
 test "a station is brought up to the minimum, even if no move is worth making" with scenarios {
-  counts = "station,bikes\nLavapiés,0\nÓpera,3\nNuevos Ministerios,2\n"
   work = """
     Station   Now  Collect  Drop  Morning
     Lavapiés    0        0     2        2
@@ -695,8 +621,10 @@ test "a station is brought up to the minimum, even if no move is worth making" w
     Disappointments: 6.0194 without the work, 4.0290 with it
     """
   with_tool(() => {
-    expect run_tonight(three_stations, counts, "--fleet 8 --brief --at-least 2 --worth 1")
-      == plan_and_work(three_stations, "--fleet 8 --brief", work)
+    expect three_stations.run_tonight(
+      three_stations_count,
+      "--fleet 8 --brief --at-least 2 --worth 1",
+    ) == three_stations.plan_and_work("--fleet 8 --brief", work)
   })
 }
 
@@ -713,8 +641,8 @@ test "the moves for the minimum count toward the limit" with scenarios {
     Disappointments: 4.1267 without the work, 2.4564 with it
     """
   with_tool(() => {
-    expect run_tonight(three_stations, counts, "--fleet 6 --brief --at-least 1 --moves 3")
-      == plan_and_work(three_stations, "--fleet 6 --brief", work)
+    expect three_stations.run_tonight(counts, "--fleet 6 --brief --at-least 1 --moves 3")
+      == three_stations.plan_and_work("--fleet 6 --brief", work)
   })
 }
 
@@ -741,8 +669,8 @@ test "the minimum may disappoint more riders, and leaves the curves and the divi
     Disappointments: 0.0000 without the work, 0.2500 with it
     """
   with_tool(() => {
-    expect run_tonight(town, counts, "--fleet 3 --at-least 1")
-      == plan_and_work(town, "--fleet 3", work)
+    expect town.run_tonight(counts, "--fleet 3 --at-least 1")
+      == town.plan_and_work("--fleet 3", work)
   })
 }
 
@@ -770,8 +698,8 @@ test "an idle bike makes up the minimum before the depot's, from the last-listed
     Disappointments: 0.0000 without the work, 0.0000 with it
     """
   with_tool(() => {
-    expect run_tonight(town, counts, "--fleet 7 --brief --at-least 1")
-      == plan_and_work(town, "--fleet 7 --brief", work)
+    expect town.run_tonight(counts, "--fleet 7 --brief --at-least 1")
+      == town.plan_and_work("--fleet 7 --brief", work)
   })
 }
 
@@ -784,7 +712,7 @@ test "with too few bikes or moves for the minimum, no plan is printed" with scen
   )
 
   with_tool(() => {
-    expect run_tonight(two_stations, "station,bikes\nSol,1\nAtocha,0\n", "{options} --at-least 2")
+    expect two_stations.run_tonight("station,bikes\nSol,1\nAtocha,0\n", "{options} --at-least 2")
       == refused(1, message)
   })
 }
@@ -824,8 +752,8 @@ test "a station with too few docks for the minimum is left full, with a warning"
     """
   stderr = warnings[..stations].map(warning => "bikes-at-dawn: {warning}\n").join("")
   with_tool(() => {
-    expect run_tonight(town, counts, "--fleet 5 --brief --worth 1 --at-least {at_least}")
-      == CommandResult { ..plan_and_work(town, "--fleet 5 --brief", work), stderr }
+    expect town.run_tonight(counts, "--fleet 5 --brief --worth 1 --at-least {at_least}")
+      == CommandResult { ..town.plan_and_work("--fleet 5 --brief", work), stderr }
   })
 }
 
@@ -867,7 +795,7 @@ test "each station with too few docks is named, and a closed one isn't called fu
 
     """
   with_tool(() => {
-    expect run_tonight(town, counts, "--fleet 5 --brief --at-least 3")
+    expect town.run_tonight(counts, "--fleet 5 --brief --at-least 3")
       == CommandResult { stdout, stderr }
   })
 }
@@ -887,7 +815,7 @@ test "the warnings name just the stations that the crew leaves short, in order" 
 
   counts = "station,bikes\n" + names.map(name => "{name},0\n").join("")
   with_tool(() => {
-    outcome = run_tonight(town, counts, "--fleet 16 --brief --at-least {at_least}")
+    outcome = town.run_tonight(counts, "--fleet 16 --brief --at-least {at_least}")
     (_, some(work)) = outcome.stdout.cut_text("Tonight's work") else panic("there's no list")
     var warnings = outcome.stderr.lines()
     for at, name in names {
