@@ -3,7 +3,7 @@ import server/scenarios { CommandResult }
 import ../main { refused, with_tool }
 import ./towns { Town, three_stations, three_stations_count, two_idle_stations, two_stations }
 
-type FewDocks = Int where 0 <= it <= 4
+type FewDocks = Int where 0 <= it <= 5
 
 test "no station is collected down to less than the minimum" with scenarios {
   work = """
@@ -115,6 +115,45 @@ test "an idle bike makes up the minimum before the depot's, from the last-listed
   })
 }
 
+test "each station is brought up as far as its docks allow, and a closed one gets nothing"
+    with scenarios {
+  town = Town {
+    stations: "station,working_docks\nSol,2\nColón,0\nAtocha,5\n",
+    chances: """
+      station,time,rental,return
+      Sol,08:00,0,0.9
+      Colón,08:00,0.1,0.1
+      Atocha,08:00,0.5,0
+      """,
+  }
+
+  counts = "station,bikes\nSol,0\nColón,0\nAtocha,0\n"
+  stdout = """
+    Recommended division
+    Station       Docks  Bikes  No bike  No dock   Total
+    Sol               2      0   0.0000   0.0000  0.0000
+    Colón             0      0   0.1000   0.1000  0.2000
+    Atocha            5      1   0.0000   0.0000  0.0000
+    All stations      7      1   0.1000   0.1000  0.2000
+
+    Fleet of 5: 1 at stations, 4 in the depot
+
+    Tonight's work
+    Station  Now  Collect  Drop  Morning
+    Sol        0        0     2        2
+    Atocha     0        0     3        3
+
+    Moves: 5 (0 collected, 5 dropped)
+    Depot: 5 now, 0 in the morning
+    Disappointments: 0.7000 without the work, 1.1000 with it
+
+    """
+  with_tool(() => {
+    outcome = town.run_tonight(counts, "--fleet 5 --brief --at-least 3")
+    expect outcome.exit_code == 0 and outcome.stdout == stdout
+  })
+}
+
 test "with too few bikes or moves for the minimum, no plan is printed" with scenarios {
   too_few_bikes = "the bikes for --at-least add up to 4, but the fleet is only 3"
   (options, message) = each(
@@ -169,49 +208,6 @@ test "a station with too few docks for the minimum is left full, with a warning"
   })
 }
 
-test "each station with too few docks is named, and a closed one isn't called full" with scenarios {
-  town = Town {
-    stations: "station,working_docks\nSol,2\nColón,0\nAtocha,5\n",
-    chances: """
-      station,time,rental,return
-      Sol,08:00,0,0.9
-      Colón,08:00,0.1,0.1
-      Atocha,08:00,0.5,0
-      """,
-  }
-
-  counts = "station,bikes\nSol,0\nColón,0\nAtocha,0\n"
-  stdout = """
-    Recommended division
-    Station       Docks  Bikes  No bike  No dock   Total
-    Sol               2      0   0.0000   0.0000  0.0000
-    Colón             0      0   0.1000   0.1000  0.2000
-    Atocha            5      1   0.0000   0.0000  0.0000
-    All stations      7      1   0.1000   0.1000  0.2000
-
-    Fleet of 5: 1 at stations, 4 in the depot
-
-    Tonight's work
-    Station  Now  Collect  Drop  Morning
-    Sol        0        0     2        2
-    Atocha     0        0     3        3
-
-    Moves: 5 (0 collected, 5 dropped)
-    Depot: 5 now, 0 in the morning
-    Disappointments: 0.7000 without the work, 1.1000 with it
-
-    """
-  stderr = """
-    bikes-at-dawn: "Sol" has 2 working docks, too few for --at-least, so it's left full
-    bikes-at-dawn: "Colón" has 0 working docks, too few for --at-least, so it gets no bikes
-
-    """
-  with_tool(() => {
-    expect town.run_tonight(counts, "--fleet 5 --brief --at-least 3")
-      == CommandResult { stdout, stderr }
-  })
-}
-
 test "the warnings name just the stations that the crew leaves short, in order" (
   docks: [FewDocks; 4],
   at_least: FewDocks,
@@ -225,19 +221,18 @@ test "the warnings name just the stations that the crew leaves short, in order" 
 
   counts = "station,bikes\n" + names.map(name => "{name},0\n").join("")
   with_tool(() => {
-    outcome = town.run_tonight(counts, "--fleet 16 --brief --at-least {at_least}")
+    outcome = town.run_tonight(counts, "--fleet 20 --brief --at-least {at_least}")
     (_, some(work)) = outcome.stdout.cut_text("Tonight's work") else panic("there's no list")
-    var warnings = outcome.stderr.lines()
+    var warnings = ""
     for at, name in names {
       row = work.lines().first_where(line => line.starts_with(name))
       morning = if row is some(listed) { listed.words().last()?.to_int() } else { 0 }
       if morning is some(bikes) and bikes >= at_least { continue }
-      expect not warnings.is_empty()
-      warning = warnings.remove(0)
-      expect warning.contains("\"{name}\" has {docks[at]} working dock")
-      expect warning.contains("full") == (morning != 0)
+      size = if docks[at] == 1 { "1 working dock" } else { "{docks[at]} working docks" }
+      fate = if morning == 0 { "it gets no bikes" } else { "it's left full" }
+      warnings += "bikes-at-dawn: \"{name}\" has {size}, too few for --at-least, so {fate}\n"
     }
 
-    expect outcome.exit_code == 0 and warnings.is_empty()
+    expect outcome.exit_code == 0 and outcome.stderr == warnings
   })
 }
