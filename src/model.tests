@@ -1,4 +1,5 @@
 // A slow model of a morning, written from the spec's words, and small stations to try it on.
+import ./plan { City }
 import ./station { Period, Station }
 
 pub type Event = rental | bike_return | nothing
@@ -7,7 +8,8 @@ pub type Event = rental | bike_return | nothing
 pub type Die = [Event; 3]
 pub type FewDocks = Int where 0 <= it <= 4
 
-pub fn station_of(docks: FewDocks, dice: [Die]) -> Station {
+// The dice may have any number of faces, so long as all have the same.
+pub fn station_of<faces>(docks: FewDocks, dice: [[Event; faces]]) -> Station {
   periods = dice.map(die => Period {
     rentals: die.count(face => face is :rental),
     returns: die.count(face => face is :bike_return),
@@ -51,4 +53,17 @@ pub fn SmallStation.played_curve(self) -> List<Int> {
     (no_bike, no_dock) = play_all(@docks, start, @dice)
     no_bike + no_dock
   })
+}
+
+// Two stations of one dock, where a bike is wasted only if both periods are quiet. So at the first
+// it saves 1 - 0.5 * 0.5 riders, which is 0.75. At the second it saves
+// 1 - (0.5 - 10^-18) * (0.5 + 10^-18), which is 0.75 + 10^-36.
+pub fn nearly_tied_city() -> City {
+  half = 500_000_000_000_000_000
+  even = Period { rentals: half, returns: 0, quiet: half }
+  busier = Period { rentals: half + 1, returns: 0, quiet: half - 1 }
+  calmer = Period { rentals: half - 1, returns: 0, quiet: half + 1 }
+  sol = Station { name: "Sol", docks: 1, periods: [even, even] }
+  luna = Station { name: "Luna", docks: 1, periods: [busier, calmer] }
+  City { stations: [sol, luna] }
 }

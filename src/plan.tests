@@ -24,14 +24,7 @@ test "a plan matches trying every division" (stations: [SmallStation; 3], fleet:
 }
 
 test "the last bike goes to a station that needs it more by one part in 10^36" {
-  // The bike is wasted only if both periods are quiet, and (half - 1) * (half + 1) < half * half.
-  half = 500_000_000_000_000_000
-  even = Period { rentals: half, returns: 0, quiet: half }
-  busier = Period { rentals: half + 1, returns: 0, quiet: half - 1 }
-  calmer = Period { rentals: half - 1, returns: 0, quiet: half + 1 }
-  sol = Station { name: "Sol", docks: 1, periods: [even, even] }
-  luna = Station { name: "Luna", docks: 1, periods: [busier, calmer] }
-  expect Plan(City { stations: [sol, luna] }, 1).stocks == [0, 1]
+  expect Plan(model.nearly_tied_city(), 1).stocks == [0, 1]
 }
 
 test "a tie goes to the station that's listed first, whatever its name and size" {

@@ -2,8 +2,8 @@ import ./model { Event, FewDocks, SmallStation }
 import ./plan { City }
 import ./station { Period, Station }
 
-// Tries every morning, and chooses one in the ticket's words. `curves` has each station's
-// disappointments, added up over `mornings`. Returns none if no morning will do.
+// Tries every morning, and chooses one by the rules under "Tonight's work" in README.md. `curves`
+// has each station's disappointments, added up over `mornings`. Returns none if no morning will do.
 fn best_by_trying(curves: [List<Int>], mornings: Int, fleet: Int, night: Night) -> List<Int>? {
   var choices: List<List<Int>> = [[]]
   for curve in curves {
@@ -72,18 +72,11 @@ type Coin = [Event; 2]
 // nothing or to a move's worth.
 data CoinStation { docks: FewDocks, coins: [Coin; 2] }
 
-fn CoinStation.station(self) -> Station {
-  periods = @coins.map(coin => Period {
-    rentals: coin.count(side => side is :rental),
-    returns: coin.count(side => side is :bike_return),
-    quiet: coin.count(side => side is :nothing),
-  })
-
-  Station { name: "Sol", docks: @docks, periods }
-}
-
-test "ties are broken in the ticket's order" (city: [CoinStation; 4], drawn: DrawnNight) {
-  stations = city.map(small => small.station())
+test "a tie goes to the fewest moves, the fewest bikes out, and then the earliest stations" (
+  city: [CoinStation; 4],
+  drawn: DrawnNight,
+) {
+  stations = city.map(small => model.station_of(small.docks, small.coins))
   curves = stations.map(station => {
     Curve.of(station).points.map(point => point.total().to_int() else panic("it's at most 8"))
   })
@@ -92,14 +85,7 @@ test "ties are broken in the ticket's order" (city: [CoinStation; 4], drawn: Dra
 }
 
 test "a saving is compared exactly with a move's worth" {
-  // The bike saves 1 - (0.5 - 10^-18) * (0.5 + 10^-18) riders, which is 0.75 + 10^-36.
-  half = 500_000_000_000_000_000
-  even = Period { rentals: half, returns: 0, quiet: half }
-  busier = Period { rentals: half + 1, returns: 0, quiet: half - 1 }
-  calmer = Period { rentals: half - 1, returns: 0, quiet: half + 1 }
-  sol = Station { name: "Sol", docks: 1, periods: [even, even] }
-  luna = Station { name: "Luna", docks: 1, periods: [busier, calmer] }
-  plan = Plan(City { stations: [sol, luna] }, 2)
+  plan = Plan(model.nearly_tied_city(), 2)
   expect Work(plan, Night { counts: [0, 0], worth: 0.749999999999999999 }).stocks == [1, 1]
   expect Work(plan, Night { counts: [0, 0], worth: 0.75 }).stocks == [0, 1]
   expect Work(plan, Night { counts: [0, 0], worth: 0.750000000000000001 }).stocks == [0, 0]
