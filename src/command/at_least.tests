@@ -1,7 +1,9 @@
 // The crew's list with --at-least, its shortages, and the warnings about small stations.
 import server/scenarios { CommandResult }
 import ../main { refused, with_tool }
-import ./towns { Town, three_stations, three_stations_count, two_idle_stations, two_stations }
+import ./towns {
+  Town, three_stations, three_stations_count, two_idle_stations, two_stations, two_uneven_stations,
+}
 
 type FewDocks = Int where 0 <= it <= 5
 
@@ -165,6 +167,16 @@ test "with too few bikes or moves for the minimum, no plan is printed" with scen
   with_tool(() => {
     expect two_stations.run_tonight("station,bikes\nSol,1\nAtocha,0\n", "{options} --at-least 2")
       == refused(1, message)
+  })
+}
+
+test "a shortage counts a small station as full, and comes with no warning" with scenarios {
+  counts = "station,bikes\nSol,1\nAtocha,0\n"
+  with_tool(() => {
+    expect two_uneven_stations.run_tonight(counts, "--fleet 4 --at-least 3 --moves 0")
+      == refused(1, "the bikes for --at-least add up to 5, but the fleet is only 4")
+    expect two_uneven_stations.run_tonight(counts, "--fleet 5 --at-least 2 --moves 2")
+      == refused(1, "the moves for --at-least add up to 3, but --moves is only 2")
   })
 }
 

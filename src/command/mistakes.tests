@@ -1,7 +1,7 @@
 // How the command refuses a file that can't be read, or a mistake in the figures.
 import server/scenarios { run_command, write_file }
 import ../main { refused, with_tool }
-import ./towns { Town, only_sol, two_stations, worked_by_hand }
+import ./towns { Town, only_sol, two_stations, two_uneven_stations, worked_by_hand }
 
 test "a file that can't be read exits with 2" with scenarios {
   with_tool(() => {
@@ -14,12 +14,15 @@ test "a file that can't be read exits with 2" with scenarios {
 }
 
 test "a count that can't be read exits with 2, before any figures are checked" with scenarios {
+  listed_twice = Town { ..two_stations, stations: "station,working_docks\nSol,2\nSOL,3\n" }
   with_tool(() => {
     worked_by_hand.save()
     expect run_command("--fleet 1 --tonight x s.csv c.csv")
       == refused(2, "x: no such file or folder")
     expect run_command("--fleet 1 --tonight x c.csv c.csv")
       == refused(2, "x: no such file or folder")
+    expect listed_twice.run("--fleet 3 --tonight missing.csv")
+      == refused(2, "missing.csv: no such file or folder")
   })
 }
 
@@ -84,6 +87,14 @@ test "periods on both sides of midnight print no plan" with scenarios {
     + "and periods can't run past midnight"
   with_tool(() => {
     expect only_sol(chances, docks: 1).run("--fleet 1") == refused(1, "c.csv: {message}")
+  })
+}
+
+test "a lost row is reported before midnight is" with scenarios {
+  chances = "station,time,rental,return\nSol,23:59,0.5,0\nSol,00:00,0.5,0\nAtocha,00:00,0,0.8\n"
+  town = Town { ..two_uneven_stations, chances }
+  with_tool(() => {
+    expect town.run("--fleet 3") == refused(1, `c.csv: "Atocha" has no row for 23:59:00`)
   })
 }
 

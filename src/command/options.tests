@@ -1,7 +1,7 @@
 // The command lines that are refused, and what a repeated option means.
 import server/scenarios { CommandResult, run_command, write_file }
 import ../main { refused, with_tool }
-import ./towns { two_stations, worked_by_hand }
+import ./towns { two_stations, two_uneven_stations, worked_by_hand }
 
 table Option | name: Str    | values: [Str; 2] {
   tonight    | "--tonight"  | ["north.csv", "south.csv"]
@@ -106,5 +106,36 @@ test "no file that's named is passed over, and the last of any other option coun
       lasts = Option.all.filter_map(option => copy typed.last_where(each => each.option == option))
       expect outcome == run_typed(lasts)
     }
+  })
+}
+
+test "a limit and a minimum may be of any size, and replace those before them" with scenarios {
+  huge = "99999999999999999999"
+  options = "--fleet 1 --fleet 6 --brief --moves 0 --moves {huge} --at-least {huge}"
+  plan = """
+    Recommended division
+    Station       Docks  Bikes  No bike  No dock   Total
+    Sol               2      2   0.0000   0.0000  0.0000
+    Atocha            3      0   0.0000   0.0000  0.0000
+    All stations      5      2   0.0000   0.0000  0.0000
+
+    Fleet of 6: 2 at stations, 4 in the depot
+
+    Tonight's work
+    Station  Now  Collect  Drop  Morning
+    Sol        1        0     1        2
+    Atocha     0        0     3        3
+
+    Moves: 4 (0 collected, 4 dropped)
+    Depot: 5 now, 1 in the morning
+    Disappointments: 0.2500 without the work, 1.3000 with it
+    """
+  warnings = """
+    bikes-at-dawn: "Sol" has 2 working docks, too few for --at-least, so it's left full
+    bikes-at-dawn: "Atocha" has 3 working docks, too few for --at-least, so it's left full
+    """
+  with_tool(() => {
+    expect two_uneven_stations.run_tonight("station,bikes\nSol,1\nAtocha,0\n", options)
+      == CommandResult { stdout: "{plan}\n", stderr: "{warnings}\n" }
   })
 }

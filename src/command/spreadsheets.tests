@@ -1,7 +1,7 @@
 // How the command takes the line ends, quotes and spaces that spreadsheets and scripts write.
 import server/scenarios { CommandResult }
 import ../main { refused, with_tool }
-import ./towns { Town, only_sol }
+import ./towns { Town, only_sol, two_stations }
 
 const line_break = "a cell has a line break in it, or a quote that isn't closed on its line"
 
@@ -49,6 +49,53 @@ test "a mistake's line is counted across mixed line ends" with scenarios {
   })
 }
 
+test "each file has its own separator, and a name or a time may be written in several ways"
+    with scenarios {
+  town = Town {
+    stations: "\u{feff}|\nWorking_Docks\t|\tStation\n2|Sol\n2|Colón\n0|Prado\n",
+    chances: """
+      time\tstation\treturn\trental
+      10:00\tcolón\t0,2\t0,4
+      9:59:30\tSOL\t0.1\t0.5
+      \t\t\t
+      10:00:00\tPrado\t.25\t0
+      09:59:30\tColón\t1e-1\t0.5
+      10:00\tSol\t0.2\t0.4
+      9:59:30\tPrado\t0\t0.3
+      """,
+  }
+
+  plan = """
+    Sol (2 working docks)
+    Bikes  No bike  No dock   Total
+        0   0.8600   0.0000  0.8600
+        1   0.2000   0.0200  0.2200
+        2   0.0000   0.2000  0.2000  <- recommended
+
+    Colón (2 working docks)
+    Bikes  No bike  No dock   Total
+        0   0.8600   0.0000  0.8600
+        1   0.2000   0.0200  0.2200  <- recommended
+        2   0.0000   0.2000  0.2000
+
+    Prado (0 working docks)
+    Bikes  No bike  No dock   Total
+        0   0.3000   0.2500  0.5500  <- recommended
+
+    Recommended division
+    Station       Docks  Bikes  No bike  No dock   Total
+    Sol               2      2   0.0000   0.2000  0.2000
+    Colón             2      1   0.2000   0.0200  0.2200
+    Prado             0      0   0.3000   0.2500  0.5500
+    All stations      4      3   0.5000   0.4700  0.9700
+
+    Fleet of 3: 3 at stations, 0 in the depot
+    """
+  with_tool(() => {
+    expect town.run("--fleet 3") == CommandResult { stdout: "{plan}\n" }
+  })
+}
+
 test "quoted cells on one line are read, for the largest station too" with scenarios {
   chances = [
     "station,time,rental,return,note",
@@ -93,6 +140,13 @@ test "spaces around quotes, and quotes inside a cell, are harmless" with scenari
   town = Town { stations, chances }
   with_tool(() => {
     expect town.run("--fleet 4 --brief") == CommandResult { stdout: sol_and_opera }
+  })
+}
+
+test "a quote that the header never closes is refused on its line" with scenarios {
+  town = Town { ..two_stations, stations: "station;working_docks;\"nota\nSol;2;\nAtocha;3;\n" }
+  with_tool(() => {
+    expect town.run("--fleet 3") == refused(1, "s.csv: line 1: a quote isn't closed")
   })
 }
 

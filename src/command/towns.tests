@@ -80,6 +80,11 @@ pub const two_stations = Town {
     """,
 }
 
+pub const two_uneven_stations = Town {
+  ..two_stations,
+  stations: "station,working_docks\nSol,2\nAtocha,3\n",
+}
+
 pub const two_idle_stations = Town {
   stations: "station,working_docks\nSol,2\nColón,2\nRetiro,2\nPrado,2\n",
   chances: """
