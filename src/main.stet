@@ -5,10 +5,10 @@ import cli
 import io
 import system
 import ./chances { Chance, read_written_chance }
-import ./figures
+import ./input/figures
+import ./input/mistake { Mistake }
 import ./plan { City, Plan }
 import ./report
-import ./sheet { Mistake }
 import ./station { max_docks }
 import ./work { Night, Shortage, Work }
 

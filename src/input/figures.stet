@@ -2,10 +2,11 @@
 // impossible, missing or given twice.
 import time { TimeOfDay }
 import unicode
-import ./chances { Chances }
-import ./plan { City }
-import ./sheet { Mistake, Sheet }
-import ./station { Station }
+import ../chances { Chances }
+import ../plan { City }
+import ../station { Station }
+import ./mistake { Mistake }
+import ./sheet { Sheet }
 import ./timetable {
   Row, Timetable, are_close_together, are_filled_from, are_in_real_order, have_same_names_and_docks,
   is_complete,

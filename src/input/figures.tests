@@ -1,4 +1,4 @@
-import ./station { Period }
+import ../station { Period }
 
 fn read_city(station_rows: Str, chance_rows: Str) -> City {
   listed = read_stations("station,working_docks\n{station_rows}")

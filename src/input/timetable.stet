@@ -1,7 +1,7 @@
 // Gathers rows of chances in any order, and gives each station its own in order of time.
 import time { TimeOfDay }
-import ./chances { Chances, to_periods }
-import ./station { Period, Station }
+import ../chances { Chances, to_periods }
+import ../station { Period, Station }
 
 // `station` is a position in the list of stations.
 pub data Row { station: Size, start: TimeOfDay, chances: Chances }

@@ -27,6 +27,7 @@ test "a row is read however a spreadsheet saved it" {
 test "a file with a missing column or cell is refused" {
   expect first_row("") fails Mistake { line: none, message: `the header has no column "a"` }
   expect first_row("a,c\n") fails Mistake { line: none, message: `the header has no column "b"` }
+
   expect first_row("a,b\nSol\n") fails Mistake { line: some(2), .. }
   expect chance_in(" ") fails Mistake { line: some(2), message: "b is blank" }
 }

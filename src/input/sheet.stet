@@ -2,16 +2,10 @@
 import csv
 import time { TimeOfDay }
 import unicode
-import ./chances { Chance, read_written_chance }
+import ../chances { Chance, read_written_chance }
+import ../station { Docks, max_docks }
+import ./mistake { Mistake }
 import ./rows { Lines, Reader }
-import ./station { Docks, max_docks }
-
-// Something that the planner has to correct. It has no line if it's about the file as a whole.
-pub data Mistake { line: Int? = none, message: Text }
-
-pub fn Mistake.describe(self) -> Text {
-  if @line is some(line) { "line {line}: {@message}" } else { @message }
-}
 
 fn mistake_from(error: csv.ParseError) -> Mistake {
   Mistake { line: error.line, message: "{error.kind.message()}" }
