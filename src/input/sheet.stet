@@ -5,15 +5,7 @@ import unicode
 import ../chances { Chance, read_written_chance }
 import ../station { Docks, max_docks }
 import ./mistake { Mistake }
-import ./rows { Lines, Reader }
-
-fn mistake_from(error: csv.ParseError) -> Mistake {
-  Mistake { line: error.line, message: "{error.kind.message()}" }
-}
-
-// The first wins a tie. Tab is last, since tabs may also be the spaces around another separator.
-const separators: List<csv.Separator> = [',', ';', '|', '\t']
-const any_separator = ascii_set_where(byte => separators.any(separator => separator == byte))
+import ./rows { Lines, Reader, is_blank_row, is_one_line, separators }
 
 // A file's header, as the keys of its names, and the row that was read last.
 pub type Sheet { reader: Reader, header: List<Text> }
@@ -28,7 +20,10 @@ pub fn Sheet.new(text: Str, columns: [Str], optional: [Str] = []) -> Sheet {
       and every column in optional { result.times_named(column) <= 1 }
   }
 
-  sheet = read_header(text, separator_for(text, columns))
+  var reader = Reader(text, separator_for(text, columns))
+  has_header = reader.next() catch flaw { fail flaw.mistake() }
+  header: List<Text> = if has_header { reader.row().map(column_key) } else { [] }
+  sheet = Sheet { reader, header }
   if columns.first_where(column => not sheet.header.has(column)) is some(missing) {
     fail Mistake { message: "the header has no column \"{missing}\"" }
   }
@@ -53,80 +48,31 @@ fn separator_for(text: Str, columns: [Str]) -> csv.Separator {
   best else panic("there are separators to try")
 }
 
-// A header that can't be read still has to find its own separator, or the wrong mistake would be
-// reported. So then its names are taken from the lines up to the mistake, without their quotes.
+// Returns the header's names with this separator, and whether they're sound CSV. A header that will
+// be refused still has to find its own separator, or the wrong mistake would be reported.
 fn names_found_by(separator: csv.Separator, text: Str) -> (List<Text>, Bool) {
-  row = first_filled_row(text, separator) catch e {
-    unquoted = Lines(text).list().first_items(e.line).map(line => line.replace("\"", ""))
-    return (unquoted.flat_map(line => line.split(separator).map(column_key)), false)
-  }
-
-  (row.map(column_key), true)
-}
-
-// This lets a cell run over several lines, since the names after it help to find the separator too.
-fn first_filled_row(text: Str, separator: csv.Separator) -> List<Text> {
   var reader = Reader(text, separator)
-  while reader.next() {
-    if not is_blank_row(reader.row()) { return reader.row() }
-  }
+  loop {
+    has_row = reader.next() catch flaw {
+      if flaw.error is some(error) { return (loose_names(text, error.line, separator), false) }
+      true  // The names on both sides of a line break count.
+    }
 
-  []
+    if not has_row { return ([], true) }
+    if not is_blank_row(reader.row()) { return (reader.row().map(column_key), true) }
+  }
 }
 
-fn read_header(text: Str, separator: csv.Separator) -> Sheet {
-  var reader = Reader(text, separator), header = List<Text>()
-  if next_filled_row(edit reader) { header = reader.row().map(column_key) }
-  Sheet { reader, header }
+// Takes names from the file's first lines, without their quotes.
+fn loose_names(text: Str, line_count: Size, separator: csv.Separator) -> List<Text> {
+  unquoted = Lines(text).list().first_items(line_count).map(line => line.replace("\"", ""))
+  unquoted.flat_map(line => line.split(separator).map(column_key))
 }
 
 fn column_key(name: Str) -> Text { unicode.name_key(without_spaces(name)) }
 
 // `unicode.trim` would leave the zero-width spaces, which come along with pasted text.
 fn without_spaces(cell: Str) -> Str { unicode.trim_where(cell, char => "{char}".is_blank()) }
-
-spec fn is_one_line(row: [Text]) -> Bool {
-  every cell in row { not cell.has('\n') and not cell.has('\r') }
-}
-
-fn next_filled_row(edit reader: Reader) -> Bool {
-  claim if succeeds and result { is_one_line(reader.row()) }
-
-  while next_line(edit reader) {
-    if not is_blank_row(reader.row()) { return true }
-  }
-
-  false
-}
-
-// CSV lets a quoted cell run over several lines, but then two lone quotes, such as ditto marks,
-// would swallow the rows between them. The first such cell begins on its row's own line.
-fn next_line(edit reader: Reader) -> Bool {
-  claim if succeeds and result { is_one_line(reader.row()) }
-
-  has_row = reader.next() catch e {
-    // The row can only have reached a later line through such a cell, so that's the first mistake.
-    fail if e.line > reader.line() { line_break_at(reader.line()) } else { mistake_from(e) }
-  }
-
-  if has_row and reader.row().any(cell => cell.has('\n') or cell.has('\r')) {
-    fail line_break_at(reader.line())
-  }
-
-  has_row
-}
-
-fn line_break_at(line: Int) -> Mistake {
-  Mistake {
-    line,
-    message: "a cell has a line break in it, or a quote that isn't closed on its line",
-  }
-}
-
-// A blank row may have been written with another separator than the file's.
-fn is_blank_row(row: [Text]) -> Bool {
-  row.all(cell => cell.split_in(any_separator).all(part => part.is_blank()))
-}
 
 // Moves to the next row that isn't blank, or returns false if there's none.
 pub fn Sheet.next_row(edit self) -> Bool {
@@ -135,12 +81,12 @@ pub fn Sheet.next_row(edit self) -> Bool {
     @reader.row().size == @header.size and is_one_line(@reader.row())
   }
 
-  has_row = next_filled_row(edit @reader)
+  has_row = @reader.next() catch flaw { fail flaw.mistake() }
   if not has_row { return false }
 
   // With a cell too few or too many, the others may be under the wrong names.
   if @reader.row().size != @header.size {
-    fail mistake_from(csv.ParseError { line: @reader.line(), kind: :wrong_cell_count })
+    fail @mistake("{csv.ErrorKind.wrong_cell_count.message()}")
   }
 
   true

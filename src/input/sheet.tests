@@ -9,6 +9,13 @@ fn chance_in(cell: Str) -> Chance { first_row("a;b\nx;{cell}\n").chance("b") }
 fn docks_in(cell: Str) -> Docks { first_row("a;b\nx;{cell}\n").docks("b") }
 fn time_in(cell: Str) -> TimeOfDay { first_row("a;b\nx;{cell}\n").time("b") }
 
+fn line_break_at(line: Int) -> Mistake {
+  Mistake {
+    line,
+    message: "a cell has a line break in it, or a quote that isn't closed on its line",
+  }
+}
+
 test "a row is read however a spreadsheet saved it" {
   sheet = first_row(
     each(
