@@ -1,6 +1,7 @@
 // Splits a CSV file into lines, and each line into a row of cells.
 import csv
 import system
+import unicode
 import ./mistake { Mistake }
 
 // A line ends at an LF together with any CRs just before it, or else at a CR. So the text is cut at
@@ -96,3 +97,9 @@ const any_separator = ascii_set_where(byte => separators.any(separator => separa
 pub fn is_blank_row(row: [Text]) -> Bool {
   row.all(cell => cell.split_in(any_separator).all(part => part.is_blank()))
 }
+
+// `unicode.trim` would leave the zero-width spaces, which come along with pasted text.
+pub fn without_spaces(cell: Str) -> Str { unicode.trim_where(cell, char => "{char}".is_blank()) }
+
+// Two names are the same column if they have the same key.
+pub fn column_key(name: Str) -> Text { unicode.name_key(without_spaces(name)) }

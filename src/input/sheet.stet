@@ -1,11 +1,11 @@
 // Reads the rows and cells of a CSV file, as a Spanish or an English spreadsheet would save it.
 import csv
 import time { TimeOfDay }
-import unicode
 import ../chances { Chance, read_written_chance }
 import ../station { Docks, max_docks }
 import ./mistake { Mistake }
-import ./rows { Lines, Reader, is_blank_row, is_one_line, separators }
+import ./rows { Reader, column_key, is_one_line, without_spaces }
+import ./separator { separator_for }
 
 // A file's header, as the keys of its names, and the row that was read last.
 pub type Sheet { reader: Reader, header: List<Text> }
@@ -36,43 +36,6 @@ pub fn Sheet.new(text: Str, columns: [Str], optional: [Str] = []) -> Sheet {
 
   sheet
 }
-
-// Returns the separator that finds the most of `columns` in the header. A guess from the shape of
-// the rows could be misled by blank rows, or by the commas in a column that isn't read.
-fn separator_for(text: Str, columns: [Str]) -> csv.Separator {
-  best = separators.max_by(separator => {
-    (names, is_readable) = names_found_by(separator, text)
-    (columns.count(column => names.has(column)), is_readable)
-  })
-
-  best else panic("there are separators to try")
-}
-
-// Returns the header's names with this separator, and whether they're sound CSV. A header that will
-// be refused still has to find its own separator, or the wrong mistake would be reported.
-fn names_found_by(separator: csv.Separator, text: Str) -> (List<Text>, Bool) {
-  var reader = Reader(text, separator)
-  loop {
-    has_row = reader.next() catch flaw {
-      if flaw.error is some(error) { return (loose_names(text, error.line, separator), false) }
-      true  // The names on both sides of a line break count.
-    }
-
-    if not has_row { return ([], true) }
-    if not is_blank_row(reader.row()) { return (reader.row().map(column_key), true) }
-  }
-}
-
-// Takes names from the file's first lines, without their quotes.
-fn loose_names(text: Str, line_count: Size, separator: csv.Separator) -> List<Text> {
-  unquoted = Lines(text).list().first_items(line_count).map(line => line.replace("\"", ""))
-  unquoted.flat_map(line => line.split(separator).map(column_key))
-}
-
-fn column_key(name: Str) -> Text { unicode.name_key(without_spaces(name)) }
-
-// `unicode.trim` would leave the zero-width spaces, which come along with pasted text.
-fn without_spaces(cell: Str) -> Str { unicode.trim_where(cell, char => "{char}".is_blank()) }
 
 // Moves to the next row that isn't blank, or returns false if there's none.
 pub fn Sheet.next_row(edit self) -> Bool {

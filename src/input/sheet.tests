@@ -1,3 +1,5 @@
+import ./rows { separators }
+
 fn first_row(text: Str) -> Sheet {
   var sheet = Sheet(text, ["a", "b"])
   has_row = sheet.next_row()
