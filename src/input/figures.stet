@@ -264,5 +264,6 @@ fn read_count(sheet: Sheet, listed: StationList) -> Count {
   }
 
   station = station_in_row(sheet, listed)
-  Count { station, bikes: sheet.bikes("bikes", listed.stations[station].docks) }
+  docks = listed.stations[station].docks
+  Count { station, bikes: sheet.whole_number("bikes", docks, ", the station's working docks") }
 }

@@ -1,4 +1,6 @@
-// Reads the rows and cells of a CSV file, as a Spanish or an English spreadsheet would save it.
+// Reads a CSV file's rows, and finds their cells by the names in its header.
+part cells
+
 import csv
 import time { TimeOfDay }
 import ../chances { Chance, read_written_chance }
@@ -80,43 +82,4 @@ pub fn Sheet.text(self, column: Str) -> Str {
   claim if @cell(column) is some(cell) { succeeds and result == cell } else { fails }
 
   @cell(column) else fail @mistake("{column} is blank")
-}
-
-fn Sheet.misfit(self, column: Str, wanted: Str) -> Mistake {
-  @mistake("{column} is \"{@text(column)}\", but must be {wanted}")
-}
-
-pub fn Sheet.docks(self, column: Str) -> Docks {
-  claim if @cell(column) is some(cell) and parsed_int(cell) is some(count) and 0 <= count <= 1000 {
-    succeeds and result == count
-  } else {
-    fails
-  }
-
-  if @text(column).to_int() is some(number) and Docks.of(number) is some(docks) { return docks }
-  fail @misfit(column, "a whole number from 0 to {max_docks}")
-}
-
-// Reads the bikes that stand at a station with this many working docks.
-pub fn Sheet.bikes(self, column: Str, docks: Docks) -> Int {
-  claim if @cell(column) is some(cell) and parsed_int(cell) is some(count) and 0 <= count <= docks {
-    succeeds and result == count
-  } else {
-    fails
-  }
-
-  if @text(column).to_int() is some(bikes) and 0 <= bikes <= docks { return bikes }
-  fail @misfit(column, "a whole number from 0 to {docks}, the station's working docks")
-}
-
-pub fn Sheet.chance(self, column: Str) -> Chance {
-  read_written_chance(@text(column)) else fail @misfit(column, "a chance from 0 to 1")
-}
-
-// Spreadsheets drop an hour's leading zero, so it's optional.
-pub fn Sheet.time(self, column: Str) -> TimeOfDay {
-  text = @text(column)
-  TimeOfDay.parse(text)
-    else TimeOfDay.parse("0{text}")
-    else fail @misfit(column, "a time of day, such as 07:05 or 07:05:30")
 }
