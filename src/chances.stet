@@ -10,20 +10,20 @@ pub const certain = 1_000_000_000_000_000_000
 
 claim Fraction.units(certain) == 1
 
-// Reads a number such as 0.25 or 3.3e-05, and drops its digits past the 18th place. Returns none if
-// it's outside 0 to 1 as it's written, even by less than what's dropped.
-pub fn read_chance(text: Str) -> Chance? {
+// Parses a number such as 0.25 or 3.3e-05, and drops its digits past the 18th place. Returns none
+// if it's outside 0 to 1 as it's written, even by less than what's dropped.
+pub fn parse_chance(text: Str) -> Chance? {
   // Where there's nothing to drop, a number is read exactly.
   claim if Fraction.read(text) is some(exact) { result == Chance.of(exact) }
 
   // Most chances are short, and this is the quicker way to read them.
-  if Fraction.read(text) is some(exact) { Chance.of(exact) } else { read_long_chance(text) }
+  if Fraction.read(text) is some(exact) { Chance.of(exact) } else { parse_long_chance(text) }
 }
 
-// Reads a chance as the planner writes it, with either a point or a comma before the decimals.
-pub fn read_written_chance(text: Str) -> Chance? { read_chance(text.replace(",", ".")) }
+// Parses a chance as the planner writes it, with either a point or a comma before the decimals.
+pub fn parse_written_chance(text: Str) -> Chance? { parse_chance(text.replace(",", ".")) }
 
-fn read_long_chance(text: Str) -> Chance? {
+fn parse_long_chance(text: Str) -> Chance? {
   written = try decimal.split(text)
   (digits, last_power) = written.significant()
   if digits.is_empty() { return 0 }

@@ -1,25 +1,25 @@
 import big { Integer }
 
 test "digits past the 18th place are dropped, however the chance is written" {
-  expect read_chance("0.0016199668920699089") == 0.001619966892069908
-  expect read_chance(each("3.3333333333333335e-05", "33333333333333335E-21"))
+  expect parse_chance("0.0016199668920699089") == 0.001619966892069908
+  expect parse_chance(each("3.3333333333333335e-05", "33333333333333335E-21"))
     == 0.000033333333333333
-  expect read_chance("0.{"9".repeat(each(18, 19, 10_000))}") == 0.999999999999999999
-  expect read_chance(each("1e-18", "1.9e-18")) == 0.000000000000000001
-  expect read_chance(each("0.0000000000000000009", "5e-324")) == 0
+  expect parse_chance("0.{"9".repeat(each(18, 19, 10_000))}") == 0.999999999999999999
+  expect parse_chance(each("1e-18", "1.9e-18")) == 0.000000000000000001
+  expect parse_chance(each("0.0000000000000000009", "5e-324")) == 0
 }
 
 test "an exponent may be of any size" {
   huge = each("1000", "9223372036854775808", "9".repeat(100))
-  expect read_chance("1e-{huge}") == 0 and read_chance("0e{huge}") == 0
-  expect read_chance("1e{huge}") is none and read_chance("-1e-{huge}") is none
-  expect read_chance("0.{"0".repeat(2000)}25e2000") == 0.25
+  expect parse_chance("1e-{huge}") == 0 and parse_chance("0e{huge}") == 0
+  expect parse_chance("1e{huge}") is none and parse_chance("-1e-{huge}") is none
+  expect parse_chance("0.{"0".repeat(2000)}25e2000") == 0.25
 }
 
 test "a chance is refused however slightly it's outside 0 to 1" {
   zeros = "0".repeat(each(0, 17, 18, 19, 10_000))
-  expect read_chance("1.{zeros}1") is none and read_chance("-0.{zeros}1") is none
-  expect read_chance("1.{zeros}") == 1 and read_chance("-0.{zeros}") == 0
+  expect parse_chance("1.{zeros}1") is none and parse_chance("-0.{zeros}1") is none
+  expect parse_chance("1.{zeros}") == 1 and parse_chance("-0.{zeros}") == 0
 }
 
 type Digit = Int where 0 <= it <= 9
@@ -53,9 +53,9 @@ test "a chance is the written number, rounded down to 18 places" (number: Spelle
   above = whole.mul(ten.pow(max(exponent, 0)))
   below = ten.pow(digits.size - point + max(-exponent, 0))
   if above.sign() < 0 or above.compare(below) > 0 {
-    expect read_chance(text) is none
+    expect parse_chance(text) is none
   } else {
-    expect read_chance(text)?.units
+    expect parse_chance(text)?.units
       == above.mul_int(certain).div_rem_floor(below)?.quotient.to_int()
   }
 }
@@ -66,11 +66,11 @@ test "the two ways of reading agree on every short text" {
     texts = texts.flat_map(text => "019.+-eE ".char_list().map(char => "{text}{char}"))
     for text in texts {
       if Fraction.read(text) is some(exact) {
-        expect read_long_chance(text) == Chance.of(exact)
+        expect parse_long_chance(text) == Chance.of(exact)
       } else {
         // It isn't a number, or it's too large, or all its digits are dropped.
-        expect read_chance(text) is none
-          or (read_chance(text) == 0 and text.to_float() is some(tiny) and 0 < tiny < 1e-18)
+        expect parse_chance(text) is none
+          or (parse_chance(text) == 0 and text.to_float() is some(tiny) and 0 < tiny < 1e-18)
       }
     }
   }

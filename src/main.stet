@@ -4,7 +4,7 @@ import big { Integer }
 import cli
 import io
 import system
-import ./chances { Chance, read_written_chance }
+import ./chances { Chance, parse_written_chance }
 import ./input/figures
 import ./input/mistake { Mistake }
 import ./plan { City, Plan }
@@ -50,7 +50,7 @@ Worth is Shown {
 Worth is FromText {
   misfit = "must be a number from 0 to 1"
 
-  fn read(text: Str) -> Worth? { Worth { riders: try read_written_chance(text) } }
+  fn read(text: Str) -> Worth? { Worth { riders: try parse_written_chance(text) } }
 }
 
 table Trouble   | exit_code: u8 {
@@ -88,15 +88,13 @@ data Figures { city: City, counts: List<Int>? }
 fn read_figures(options: Options) -> Figures {
   // The city is the one in the two files that were named.
   claim before figures.read_stations(text) { read_file(options.stations) returned text }
-  claim before figures.read_chances(text, listed) {
+  claim before figures.read_city(text, listed) {
     read_file(options.chances) returned text
       and last figures.read_stations returned stations
       and identical(stations, listed)
   }
 
-  claim if succeeds {
-    last figures.read_chances returned city and result.city == city
-  }
+  claim if succeeds { last figures.read_city returned city and result.city == city }
 
   // So is the count, which is checked against those stations and the fleet that was given.
   claim before figures.read_counts(text, listed, fleet) {
@@ -118,9 +116,7 @@ fn read_figures(options: Options) -> Figures {
   chance_text = read_file(options.chances)
   count_text = options.tonight.map(file => read_file(file))
   listed = figures.read_stations(station_text) catch e { fail wrong_figures(options.stations, e) }
-  city = figures.read_chances(chance_text, listed) catch e {
-    fail wrong_figures(options.chances, e)
-  }
+  city = figures.read_city(chance_text, listed) catch e { fail wrong_figures(options.chances, e) }
 
   (some(file), some(text)) = (options.tonight, count_text)
     else return Figures { city, counts: none }

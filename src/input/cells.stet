@@ -24,7 +24,7 @@ pub fn Sheet.docks(self, column: Str) -> Docks {
 }
 
 pub fn Sheet.chance(self, column: Str) -> Chance {
-  read_written_chance(@text(column)) else fail @misfit(column, "a chance from 0 to 1")
+  parse_written_chance(@text(column)) else fail @misfit(column, "a chance from 0 to 1")
 }
 
 // Spreadsheets drop an hour's leading zero, so it's optional.

@@ -26,7 +26,7 @@ pub fn read_stations(text: Str) -> StationList {
   // The file is read to its end, and each row makes one station, in order.
   claim before Sheet.new(from, _, _) { from == text }
   claim if succeeds {
-    read_station.calls.map(call => call.result) == result.stations.map(station => some(station))
+    station_in_row.calls.map(call => call.result) == result.stations.map(station => some(station))
   }
 
   claim if succeeds {
@@ -42,14 +42,14 @@ pub fn read_stations(text: Str) -> StationList {
       fail sheet.mistake("\"{name}\" is listed twice")
     }
 
-    listed.stations.push(read_station(sheet))
+    listed.stations.push(station_in_row(sheet))
   }
 
   if listed.stations.is_empty() { fail Mistake { message: "there are no stations" } }
   listed
 }
 
-fn read_station(sheet: Sheet) -> Station {
+fn station_in_row(sheet: Sheet) -> Station {
   claim if succeeds {
     result.name == sheet.text("station") and parsed_int(sheet.text("working_docks")) == result.docks
   }
@@ -57,7 +57,7 @@ fn read_station(sheet: Sheet) -> Station {
   Station { name: sheet.text("station"), docks: sheet.docks("working_docks"), periods: [] }
 }
 
-pub fn read_chances(text: Str, listed: StationList) -> City {
+pub fn read_city(text: Str, listed: StationList) -> City {
   // The city has the listed stations, and each has its own rows' chances in order of time.
   claim if succeeds {
     have_same_names_and_docks(result.stations, listed.stations)
@@ -112,9 +112,9 @@ fn check_for_midnight(starts: [TimeOfDay]) {
 fn read_timetable(text: Str, listed: StationList) -> Timetable {
   // The file is read to its end, and the timetable has just its rows.
   claim before Sheet.new(from, _, _) { from == text }
-  claim before read_row(_, known) { identical(known, listed) }
+  claim before period_in_row(_, known) { identical(known, listed) }
   claim if succeeds {
-    read_row.calls.map(call => call.result) == result.rows.map(row => some(row))
+    period_in_row.calls.map(call => call.result) == result.rows.map(row => some(row))
   }
 
   claim if succeeds {
@@ -125,9 +125,9 @@ fn read_timetable(text: Str, listed: StationList) -> Timetable {
   var timetable = Timetable()
   while sheet.next_row() {
     invariant Sheet.next_row.calls.size == timetable.rows.size
-    invariant read_row.calls.map(call => call.result) == timetable.rows.map(row => some(row))
+    invariant period_in_row.calls.map(call => call.result) == timetable.rows.map(row => some(row))
 
-    row = read_row(sheet, listed)
+    row = period_in_row(sheet, listed)
     if not timetable.add(row) {
       fail sheet.mistake("\"{sheet.text("station")}\" already has a row for {row.start}")
     }
@@ -136,7 +136,7 @@ fn read_timetable(text: Str, listed: StationList) -> Timetable {
   timetable
 }
 
-fn read_row(sheet: Sheet, listed: StationList) -> Row {
+fn period_in_row(sheet: Sheet, listed: StationList) -> Row {
   // A row goes to the station that it names, with the figures from its own columns.
   claim if succeeds {
     result.station < listed.stations.size
@@ -152,14 +152,14 @@ fn read_row(sheet: Sheet, listed: StationList) -> Row {
   }
 
   Row {
-    station: station_in_row(sheet, listed),
+    station: position_in_row(sheet, listed),
     start: sheet.time("time"),
     chances: chances_in_row(sheet),
   }
 }
 
 // Returns the position of the station that the row names.
-fn station_in_row(sheet: Sheet, listed: StationList) -> Size {
+fn position_in_row(sheet: Sheet, listed: StationList) -> Size {
   name = sheet.text("station")
   listed.positions.get(unicode.name_key(name))
     else fail sheet.mistake("\"{name}\" isn't in the list of stations")
@@ -202,26 +202,26 @@ pub fn read_counts(text: Str, listed: StationList, fleet: Size) -> List<Int> {
 
   // The file is read to its end, each row gives its own station's count, and no count is made up.
   claim before Sheet.new(from, _, _) { from == text }
-  claim before read_count(_, known) { identical(known, listed) }
+  claim before count_in_row(_, known) { identical(known, listed) }
   claim if succeeds {
-    last Sheet.next_row returned false and Sheet.next_row.calls.size == read_count.calls.size + 1
+    last Sheet.next_row returned false and Sheet.next_row.calls.size == count_in_row.calls.size + 1
   }
 
   claim if succeeds {
-    every read_count(_, _) returned row {
+    every count_in_row(_, _) returned row {
       row.station < result.size and result[row.station] == row.bikes
     }
   }
 
   claim if succeeds {
     every at in 0..result.size {
-      any read_count(_, _) returned row { row.station == at }
+      any count_in_row(_, _) returned row { row.station == at }
     }
   }
 
   var sheet = Sheet(text, ["station", "bikes"]), found = Map<Size, Int>()
   while sheet.next_row() {
-    invariant every read_count(_, _) returned row {
+    invariant every count_in_row(_, _) returned row {
       row.station < listed.stations.size and found.get(row.station) == row.bikes
     }
 
@@ -231,11 +231,11 @@ pub fn read_counts(text: Str, listed: StationList, fleet: Size) -> List<Int> {
 
     invariant every at: Size {
       if found.has(at) {
-        any read_count(_, _) returned row { row.station == at }
+        any count_in_row(_, _) returned row { row.station == at }
       }
     }
 
-    row = read_count(sheet, listed)
+    row = count_in_row(sheet, listed)
     if found.put(row.station, row.bikes) is not none {
       fail sheet.mistake("\"{sheet.text("station")}\" already has a row")
     }
@@ -254,7 +254,7 @@ pub fn read_counts(text: Str, listed: StationList, fleet: Size) -> List<Int> {
 // `station` is a position in the list of stations.
 data Count { station: Size, bikes: Int }
 
-fn read_count(sheet: Sheet, listed: StationList) -> Count {
+fn count_in_row(sheet: Sheet, listed: StationList) -> Count {
   claim if succeeds {
     result.station < listed.stations.size
       and unicode.name_key(listed.stations[result.station].name)
@@ -263,7 +263,7 @@ fn read_count(sheet: Sheet, listed: StationList) -> Count {
       and 0 <= result.bikes <= listed.stations[result.station].docks
   }
 
-  station = station_in_row(sheet, listed)
+  station = position_in_row(sheet, listed)
   docks = listed.stations[station].docks
   Count { station, bikes: sheet.whole_number("bikes", docks, ", the station's working docks") }
 }

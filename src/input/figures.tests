@@ -1,17 +1,17 @@
 import ../station { Period }
 
-fn read_city(station_rows: Str, chance_rows: Str) -> City {
+fn city_from(station_rows: Str, chance_rows: Str) -> City {
   listed = read_stations("station,working_docks\n{station_rows}")
-  read_chances("station,time,rental,return,nothing\n{chance_rows}", listed)
+  read_city("station,time,rental,return,nothing\n{chance_rows}", listed)
 }
 
 fn refusal(station_rows: Str, chance_rows: Str) -> Text? {
-  _ = read_city(station_rows, chance_rows) catch mistake { return mistake.describe() }
+  _ = city_from(station_rows, chance_rows) catch mistake { return mistake.describe() }
   none
 }
 
 test "stations keep their order, and periods are sorted by time" {
-  city = read_city(
+  city = city_from(
     "Sol,2\nÓpera,0",
     "ÓPERA,10:00,0,1,0\nsol,10:00,1,0,\nSol,9:00,0.1,0.2,0.7\nÓpera,09:00,0,0,",
   )
@@ -53,12 +53,12 @@ test "that leeway doesn't let a chance, or rental and return together, pass 1" {
 }
 
 test "nothing is only a check, and doesn't change the city" {
-  expect read_city("Sol,2", "Sol,7:00,0.3333,0.3333,{each("0.3324", "0.3333", "0.3344")}")
-    == read_city("Sol,2", "Sol,7:00,0.3333,0.3333,")
+  expect city_from("Sol,2", "Sol,7:00,0.3333,0.3333,{each("0.3324", "0.3333", "0.3344")}")
+    == city_from("Sol,2", "Sol,7:00,0.3333,0.3333,")
 }
 
 test "rental and return are added up once their last digits have been dropped" {
-  city = read_city("Sol,2", "Sol,7:00,0.5000000000000000009,0.5000000000000000009,")
+  city = city_from("Sol,2", "Sol,7:00,0.5000000000000000009,0.5000000000000000009,")
   expect city.stations[0].periods == [Period { rentals: 1, returns: 1, quiet: 0 }]
 }
 
@@ -91,7 +91,7 @@ test "a column that's read can't be in the header twice" {
   listed = read_stations("station,working_docks\nSol,2")
   repeated = each("rental", "Rental", " RETURN ", "Time", "station", "Nothing")
   text = "station,time,rental,return,nothing,{repeated}\nSol,7:00,0,0,1,0"
-  expect read_chances(text, listed) fails Mistake { line: some(1), message }
+  expect read_city(text, listed) fails Mistake { line: some(1), message }
     and message == "the header has the column \"{repeated.trim().lower_ascii()}\" twice"
   expect read_stations("station,working_docks,Working_Docks\nSol,2,3") fails Mistake {
     line: some(1),
@@ -100,7 +100,7 @@ test "a column that's read can't be in the header twice" {
 }
 
 test "accents count in the names of stations" {
-  city = read_city("Peña,1\nPena,2", "PENA,7:00,0,1,\n pen\u{303}a ,7:00,1,0,")
+  city = city_from("Peña,1\nPena,2", "PENA,7:00,0,1,\n pen\u{303}a ,7:00,1,0,")
   expect city.stations == [
     Station { name: "Peña", docks: 1, periods: [Period { rentals: 1, returns: 0, quiet: 0 }] },
     Station { name: "Pena", docks: 2, periods: [Period { rentals: 0, returns: 1, quiet: 0 }] },
@@ -149,7 +149,7 @@ const three_stations = "Sol,5\nÓpera,0\nOpera,7"
 fn text_of(lines: [Line]) -> Text { lines.map(line => line.text).join("\n") }
 
 test "each station gets its own chances in order of time, from any order" (drawn: DrawnCity) {
-  city = read_city(three_stations, text_of(shuffled_lines(drawn)))
+  city = city_from(three_stations, text_of(shuffled_lines(drawn)))
   expect city.stations.map(station => (station.name, station.docks, station.periods.size))
     == [("Sol", 5, 5), ("Ópera", 0, 5), ("Opera", 7, 5)]
   for at, station in city.stations {
@@ -202,19 +202,19 @@ test "a zero-width space doesn't hide a station that's listed twice" {
 test "a zero-width space doesn't hide the column that checks the chances" {
   listed = read_stations("station,working_docks\nSol,2")
   text = "station,time,rental,return,nothing\u{200b}\nSol,7:00,0.5,0.25,0.9"
-  expect read_chances(text, listed) fails Mistake {
+  expect read_city(text, listed) fails Mistake {
     line: some(2),
     message: "rental, return and nothing must add up to between 0.999 and 1.001",
   }
 }
 
 test "a period that's lost for every station isn't noticed" {
-  city = read_city("Sol,2", "Sol,7:00,1,0,\nSol,7:01,1,0,\nSol,7:03,1,0,")
+  city = city_from("Sol,2", "Sol,7:00,1,0,\nSol,7:01,1,0,\nSol,7:03,1,0,")
   expect city.stations[0].periods.size == 3
 }
 
 test "periods that cross midnight and span twelve hours aren't noticed" {
-  city = read_city("Sol,2", "Sol,12:00,0,1,\nSol,23:59,0,1,\nSol,0:00,1,0,")
+  city = city_from("Sol,2", "Sol,12:00,0,1,\nSol,23:59,0,1,\nSol,0:00,1,0,")
   expect city.stations[0].periods.map(period => period.rentals) == [1, 0, 0]
 }
 
@@ -246,7 +246,7 @@ test "under twelve hours of periods keep their real order, or cross midnight and
   if minutes.any(minute => hour * 60 + minute >= 24 * 60) {
     expect refusal("Sol,2", rows) is some(message) and message.contains("midnight")
   } else {
-    periods = read_city("Sol,2", rows).stations[0].periods
+    periods = city_from("Sol,2", rows).stations[0].periods
     expect periods.map(period => period.rentals * 1000 / period.outcomes()) == minutes
   }
 }

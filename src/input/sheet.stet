@@ -3,7 +3,7 @@ part cells
 
 import csv
 import time { TimeOfDay }
-import ../chances { Chance, read_written_chance }
+import ../chances { Chance, parse_written_chance }
 import ../station { Docks, max_docks }
 import ./mistake { Mistake }
 import ./rows { Reader, column_key, is_one_line, without_spaces }
