@@ -5,8 +5,10 @@ import cli
 import io
 import system
 import ./chances { Chance, parse_written_chance }
-import ./input/figures
+import ./input/chances_file { read_city }
+import ./input/count_file { read_counts }
 import ./input/mistake { Mistake }
+import ./input/stations_file { read_stations }
 import ./plan { City, Plan }
 import ./report
 import ./station { max_docks }
@@ -87,40 +89,38 @@ data Figures { city: City, counts: List<Int>? }
 
 fn read_figures(options: Options) -> Figures {
   // The city is the one in the two files that were named.
-  claim before figures.read_stations(text) { read_file(options.stations) returned text }
-  claim before figures.read_city(text, listed) {
+  claim before read_stations(text) { read_file(options.stations) returned text }
+  claim before read_city(text, listed) {
     read_file(options.chances) returned text
-      and last figures.read_stations returned stations
+      and last read_stations returned stations
       and identical(stations, listed)
   }
 
-  claim if succeeds { last figures.read_city returned city and result.city == city }
+  claim if succeeds { last read_city returned city and result.city == city }
 
   // So is the count, which is checked against those stations and the fleet that was given.
-  claim before figures.read_counts(text, listed, fleet) {
+  claim before read_counts(text, listed, fleet) {
     options.tonight is some(file)
       and read_file(file) returned text
-      and last figures.read_stations returned stations
+      and last read_stations returned stations
       and identical(stations, listed)
       and fleet == options.fleet
   }
 
   claim if succeeds { (result.counts is none) == (options.tonight is none) }
   claim if succeeds and result.counts is some(counts) {
-    figures.read_counts returned counts
-      and result.city.can_hold(counts)
-      and counts.sum() <= options.fleet
+    read_counts returned counts and result.city.can_hold(counts) and counts.sum() <= options.fleet
   }
 
   station_text = read_file(options.stations)
   chance_text = read_file(options.chances)
   count_text = options.tonight.map(file => read_file(file))
-  listed = figures.read_stations(station_text) catch e { fail wrong_figures(options.stations, e) }
-  city = figures.read_city(chance_text, listed) catch e { fail wrong_figures(options.chances, e) }
+  listed = read_stations(station_text) catch e { fail wrong_figures(options.stations, e) }
+  city = read_city(chance_text, listed) catch e { fail wrong_figures(options.chances, e) }
 
   (some(file), some(text)) = (options.tonight, count_text)
     else return Figures { city, counts: none }
-  counts = figures.read_counts(text, listed, options.fleet) catch e { fail wrong_figures(file, e) }
+  counts = read_counts(text, listed, options.fleet) catch e { fail wrong_figures(file, e) }
   Figures { city, counts }
 }
 

@@ -2,6 +2,7 @@
 import time { TimeOfDay }
 import ../chances { Chances, to_periods }
 import ../station { Period, Station }
+import ./mistake { Mistake }
 
 // `station` is a position in the list of stations.
 pub data Row { station: Size, start: TimeOfDay, chances: Chances }
@@ -92,6 +93,22 @@ pub spec fn are_in_real_order(starts: [TimeOfDay]) -> Bool {
   every first in starts {
     if every start in starts { ms_until(first, start) < 12 * 3_600_000 } {
       every i in 1..starts.size { ms_until(first, starts[i - 1]) < ms_until(first, starts[i]) }
+    }
+  }
+}
+
+// Times have no date, so periods that run past midnight would be sorted into the wrong order. The
+// only sign of that is the rest of the day, which lies empty between two of them.
+pub fn check_for_midnight(starts: [TimeOfDay]) {
+  claim succeeds == are_close_together(starts)
+
+  for at in 1..starts.size {
+    (earlier, later) = (starts[at - 1], starts[at])
+    if later.ms_since_midnight() - earlier.ms_since_midnight() > 12h.ms() {
+      fail Mistake {
+        message: "the neighbouring periods at {earlier} and {later} start more than twelve hours "
+          + "apart, and periods can't run past midnight",
+      }
     }
   }
 }

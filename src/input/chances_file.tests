@@ -1,4 +1,6 @@
-import ../station { Period }
+import time { TimeOfDay }
+import ../station { Period, Station }
+import ./stations_file { read_stations }
 
 fn city_from(station_rows: Str, chance_rows: Str) -> City {
   listed = read_stations("station,working_docks\n{station_rows}")
@@ -62,6 +64,45 @@ test "rental and return are added up once their last digits have been dropped" {
   expect city.stations[0].periods == [Period { rentals: 1, returns: 1, quiet: 0 }]
 }
 
+test "a column that's read can't be in the header twice" {
+  listed = read_stations("station,working_docks\nSol,2")
+  repeated = each("rental", "Rental", " RETURN ", "Time", "station", "Nothing")
+  text = "station,time,rental,return,nothing,{repeated}\nSol,7:00,0,0,1,0"
+  expect read_city(text, listed) fails Mistake { line: some(1), message }
+    and message == "the header has the column \"{repeated.trim().lower_ascii()}\" twice"
+  expect read_stations("station,working_docks,Working_Docks\nSol,2,3") fails Mistake {
+    line: some(1),
+    message: `the header has the column "working_docks" twice`,
+  }
+}
+
+test "a zero-width space doesn't hide the column that checks the chances" {
+  listed = read_stations("station,working_docks\nSol,2")
+  text = "station,time,rental,return,nothing\u{200b}\nSol,7:00,0.5,0.25,0.9"
+  expect read_city(text, listed) fails Mistake {
+    line: some(2),
+    message: "rental, return and nothing must add up to between 0.999 and 1.001",
+  }
+}
+
+test "accents count in the names of stations" {
+  city = city_from("Peña,1\nPena,2", "PENA,7:00,0,1,\n pen\u{303}a ,7:00,1,0,")
+  expect city.stations == [
+    Station { name: "Peña", docks: 1, periods: [Period { rentals: 1, returns: 0, quiet: 0 }] },
+    Station { name: "Pena", docks: 2, periods: [Period { rentals: 0, returns: 1, quiet: 0 }] },
+  ]
+  expect refusal("Ópera,2", "Opera,7:00,0,0,") == `line 2: "Opera" isn't in the list of stations`
+}
+
+test "a zero-width space doesn't stand in for a name" {
+  expect refusal("\u{200b},2", "\u{200b},7:00,0,0,") == "line 2: station is blank"
+}
+
+test "a zero-width space doesn't hide a station that's listed twice" {
+  expect refusal("Sol,2\nSol\u{200b},2", "Sol,7:00,1,0,\nSol\u{200b},7:00,1,0,")
+    == `line 3: "Sol" is listed twice`
+}
+
 test "missing figures are refused" {
   expect refusal("", "") == "there are no stations"
   expect refusal("Sol,2", "") == "there are no periods"
@@ -76,50 +117,25 @@ test "figures that are given twice are refused" {
     == `line 3: "Sol" already has a row for 07:00:00`
 }
 
-test "blank rows and other columns don't change the stations" {
-  text = each(
-    "station;working_docks\nSol;2\n   \n",
-    "station;working_docks\nSol;2\n   ",
-    ";\nstation;working_docks\nSol;2\n",
-    "station;working_docks;nota;nota\nSol;2;a;b\n",
-  )
-
-  expect read_stations(text).stations == [Station { name: "Sol", docks: 2, periods: [] }]
+test "a repeated row doesn't make up for a lost one" {
+  expect refusal("Sol,2\nLuna,2", "Sol,7:00,0,0,\nSol,7:00,1,0,")
+    == `line 3: "Sol" already has a row for 07:00:00`
 }
 
-test "a column that's read can't be in the header twice" {
-  listed = read_stations("station,working_docks\nSol,2")
-  repeated = each("rental", "Rental", " RETURN ", "Time", "station", "Nothing")
-  text = "station,time,rental,return,nothing,{repeated}\nSol,7:00,0,0,1,0"
-  expect read_city(text, listed) fails Mistake { line: some(1), message }
-    and message == "the header has the column \"{repeated.trim().lower_ascii()}\" twice"
-  expect read_stations("station,working_docks,Working_Docks\nSol,2,3") fails Mistake {
-    line: some(1),
-    message: `the header has the column "working_docks" twice`,
-  }
+test "only the first mistake is reported" {
+  expect refusal("Sol,2\nLuna,2", "Sol,7:00,0,0,\nSol,7:00,0,0,\nMar,25:00,2,0,")
+    == `line 3: "Sol" already has a row for 07:00:00`
 }
 
-test "accents count in the names of stations" {
-  city = city_from("Peña,1\nPena,2", "PENA,7:00,0,1,\n pen\u{303}a ,7:00,1,0,")
-  expect city.stations == [
-    Station { name: "Peña", docks: 1, periods: [Period { rentals: 1, returns: 0, quiet: 0 }] },
-    Station { name: "Pena", docks: 2, periods: [Period { rentals: 0, returns: 1, quiet: 0 }] },
-  ]
-  expect refusal("Ópera,2", "Opera,7:00,0,0,") == `line 2: "Opera" isn't in the list of stations`
-}
-
-test "accents count in the names of columns" {
-  expect read_stations("statión,working_docks\nSol,2") fails Mistake {
-    message: `the header has no column "station"`,
-    ..,
-  }
-
-  expect read_stations("statión,station,working_docks\nLuna,Sol,2").stations[0].name == "Sol"
+test "a period that's lost for every station isn't noticed" {
+  city = city_from("Sol,2", "Sol,7:00,1,0,\nSol,7:01,1,0,\nSol,7:03,1,0,")
+  expect city.stations[0].periods.size == 3
 }
 
 // Neither the names nor the times are in the order of their spelling.
 const names: List<Text> = ["Sol", "Ópera", "Opera"]
 const times: List<Text> = ["0:00:00", "9:59:00", "09:59:01", "12:00:00", "23:59:59"]
+const three_stations = "Sol,5\nÓpera,0\nOpera,7"
 
 type Percent = Int where 0 <= it <= 50
 
@@ -143,8 +159,6 @@ fn shuffled_lines(drawn: DrawnCity) -> List<Line> {
 
   lines.sorted_by(line => drawn[line.station][line.period].rank)
 }
-
-const three_stations = "Sol,5\nÓpera,0\nOpera,7"
 
 fn text_of(lines: [Line]) -> Text { lines.map(line => line.text).join("\n") }
 
@@ -180,42 +194,10 @@ test "whichever row is repeated, it's named" (drawn: DrawnCity, at: LinePosition
     == "line {line}: \"{name}\" already has a row for {times[repeated.period].pad_start(8, '0')}"
 }
 
-test "a repeated row doesn't make up for a lost one" {
-  expect refusal("Sol,2\nLuna,2", "Sol,7:00,0,0,\nSol,7:00,1,0,")
+test "times count to the millisecond" {
+  expect refusal("Sol,2", "Sol,7:00:00.001,0,0,\nSol,7:00:00.002,0,0,") is none
+  expect refusal("Sol,2", "Sol,7:00:00.0001,0,0,\nSol,7:00:00.0002,0,0,")
     == `line 3: "Sol" already has a row for 07:00:00`
-}
-
-test "only the first mistake is reported" {
-  expect refusal("Sol,2\nLuna,2", "Sol,7:00,0,0,\nSol,7:00,0,0,\nMar,25:00,2,0,")
-    == `line 3: "Sol" already has a row for 07:00:00`
-}
-
-test "a zero-width space doesn't stand in for a name" {
-  expect refusal("\u{200b},2", "\u{200b},7:00,0,0,") == "line 2: station is blank"
-}
-
-test "a zero-width space doesn't hide a station that's listed twice" {
-  expect refusal("Sol,2\nSol\u{200b},2", "Sol,7:00,1,0,\nSol\u{200b},7:00,1,0,")
-    == `line 3: "Sol" is listed twice`
-}
-
-test "a zero-width space doesn't hide the column that checks the chances" {
-  listed = read_stations("station,working_docks\nSol,2")
-  text = "station,time,rental,return,nothing\u{200b}\nSol,7:00,0.5,0.25,0.9"
-  expect read_city(text, listed) fails Mistake {
-    line: some(2),
-    message: "rental, return and nothing must add up to between 0.999 and 1.001",
-  }
-}
-
-test "a period that's lost for every station isn't noticed" {
-  city = city_from("Sol,2", "Sol,7:00,1,0,\nSol,7:01,1,0,\nSol,7:03,1,0,")
-  expect city.stations[0].periods.size == 3
-}
-
-test "periods that cross midnight and span twelve hours aren't noticed" {
-  city = city_from("Sol,2", "Sol,12:00,0,1,\nSol,23:59,0,1,\nSol,0:00,1,0,")
-  expect city.stations[0].periods.map(period => period.rentals) == [1, 0, 0]
 }
 
 test "neighbouring periods may be twelve hours apart, and not a millisecond more" {
@@ -223,6 +205,11 @@ test "neighbouring periods may be twelve hours apart, and not a millisecond more
   expect refusal("Sol,2", "{around}\nSol,19:00,0,0,") is none
   expect refusal("Sol,2", "{around}\nSol,19:00:00.001,0,0,") is some(message)
     and message.contains("at 07:00:00 and 19:00:00.001 start more than twelve hours apart")
+}
+
+test "periods that cross midnight and span twelve hours aren't noticed" {
+  city = city_from("Sol,2", "Sol,12:00,0,1,\nSol,23:59,0,1,\nSol,0:00,1,0,")
+  expect city.stations[0].periods.map(period => period.rentals) == [1, 0, 0]
 }
 
 test "any other mistake in the chances is reported before midnight is" {
@@ -248,57 +235,5 @@ test "under twelve hours of periods keep their real order, or cross midnight and
   } else {
     periods = city_from("Sol,2", rows).stations[0].periods
     expect periods.map(period => period.rentals * 1000 / period.outcomes()) == minutes
-  }
-}
-
-test "times count to the millisecond" {
-  expect refusal("Sol,2", "Sol,7:00:00.001,0,0,\nSol,7:00:00.002,0,0,") is none
-  expect refusal("Sol,2", "Sol,7:00:00.0001,0,0,\nSol,7:00:00.0002,0,0,")
-    == `line 3: "Sol" already has a row for 07:00:00`
-}
-
-fn counts_in(text: Str, fleet: Size = 12) -> List<Int> {
-  read_counts(text, read_stations("station,working_docks\n{three_stations}"), fleet)
-}
-
-fn count_refusal(rows: Str, fleet: Size = 12) -> Text? {
-  _ = counts_in("station,bikes\n{rows}", fleet) catch mistake { return mistake.describe() }
-  none
-}
-
-test "counts are read as the other files are, and put in the order of the stations" {
-  text = each(
-    "station,bikes\nSol,5\nÓpera,0\nOpera,2",
-    "\u{feff}Bikes;nota;Station\r\n2;;opera\r\n 0 ;vacía; ÓPERA \r\n\r\n5;\"a;b\";Sol\r\n",
-  )
-
-  expect counts_in(text) == [5, 0, 2]
-}
-
-test "a count is a whole number from 0 to its own station's docks" {
-  bikes = each("6", "-1", "2.5", "2.0", "two", "99999999999999999999")
-  wanted = "a whole number from 0 to 5, the station's working docks"
-  expect count_refusal("Opera,7\nSol,{bikes}\nÓpera,0")
-    == "line 3: bikes is \"{bikes}\", but must be {wanted}"
-  expect count_refusal("Sol,\nÓpera,0\nOpera,0") == "line 2: bikes is blank"
-}
-
-test "each station needs exactly one count" {
-  expect count_refusal("Sol,1\nLuna,0") == `line 3: "Luna" isn't in the list of stations`
-  expect count_refusal("Sol,1\nÓpera,0\nSOL,1") == `line 4: "SOL" already has a row`
-  expect count_refusal("Sol,1\nOpera,1", fleet: 1) == `"Ópera" has no row`
-  expect count_refusal("") == `"Sol" has no row`
-}
-
-test "the counts may add up to the fleet, and no more" {
-  expect count_refusal("Sol,5\nÓpera,0\nOpera,7", fleet: 12) is none
-  expect count_refusal("Sol,5\nÓpera,0\nOpera,7", fleet: 11)
-    == "the counts add up to 12, but the fleet is only 11"
-}
-
-test "ditto marks don't swallow a count" {
-  expect counts_in("station,bikes,note\nSol,1,\"\nSol,2,\"\nÓpera,0,\nOpera,0,") fails Mistake {
-    line: some(2),
-    ..,
   }
 }
