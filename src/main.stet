@@ -1,59 +1,15 @@
-// bikes-at-dawn --fleet BIKES [--brief] [--tonight FILE [--moves N] [--worth W] [--at-least N]]
-//   STATIONS CHANCES
-import big { Integer }
+// The command: it reads the options and the files, makes the plan and prints it.
 import cli
 import io
 import system
-import ./chances { Chance, parse_written_chance }
 import ./input/chances_file { read_city }
 import ./input/count_file { read_counts }
 import ./input/mistake { Mistake }
 import ./input/stations_file { read_stations }
+import ./options { Options, read_options }
 import ./plan { City, Plan }
 import ./report
-import ./station { max_docks }
-import ./work { Night, Shortage, Work }
-
-// Prints the riders who can be expected to find no bike or no free dock, for every starting stock
-// at each station, and the best division of the fleet. With --tonight, it also prints the bikes to
-// collect and drop.
-data Options {
-  stations: cli.File,      // a CSV file with the columns station and working_docks
-  chances: cli.File,       // a CSV file with the columns station, time, rental and return
-  fleet: Size,             // the bikes that are available
-  brief: Bool,             // print the division without the curves
-  tonight: cli.File?,      // a CSV file with the columns station and bikes, as they stand now
-  moves: WholeNumber?,     // the most moves that the crew can make tonight (no limit if not given)
-  worth: Worth?,           // the riders that a move has to save, from 0 to 1 (0 if not given)
-  at_least: WholeNumber?,  // the bikes to leave at every station, if they fit (0 if not given)
-}
-  where tonight is not none or (moves is none and worth is none),
-    "--moves and --worth need --tonight",
-    tonight is not none or at_least is none, "--at-least needs --tonight"
-
-Options is cli.Cli {
-  stations as "STATIONS",
-  chances as "CHANCES",
-  fleet as "--fleet BIKES",
-  tonight as "--tonight FILE",
-  moves as "--moves N",
-  worth as "--worth W",
-  at_least as "--at-least N"
-}
-
-type WholeNumber = Integer where not it.negative, "must be at least 0"
-
-data Worth { riders: Chance }
-
-Worth is Shown {
-  fn text(self) -> Text { @riders.text() }
-}
-
-Worth is FromText {
-  misfit = "must be a number from 0 to 1"
-
-  fn read(text: Str) -> Worth? { Worth { riders: try parse_written_chance(text) } }
-}
+import ./work { Shortage, Work }
 
 table Trouble   | exit_code: u8 {
   wrong_figures | 1
@@ -124,31 +80,6 @@ fn read_figures(options: Options) -> Figures {
   Figures { city, counts }
 }
 
-fn Options.night(self, take counts: List<Int>) -> Night {
-  claim result.counts == old counts
-  claim result.worth == if @worth is some(given) { given.riders } else { 0 }
-  claim if @moves is some(given) and given.value() <= 1 << 56 {
-    result.most_moves is some(most) and most == given.value()
-  } else {
-    result.most_moves is none
-  }
-
-  claim result.at_least
-    == if @at_least is some(given) { min(given.value(), max_docks + 1) } else { 0 }
-
-  // No bike is moved twice, so a limit that's larger than any fleet is the same as none.
-  most_moves = if @moves?.to_int() is some(most) { Size.of(most) } else { none }
-
-  // All numbers that are too large for any station mean the same.
-  at_least = if @at_least is some(given) {
-    min(given.to_int() else Int.max_value(), max_docks + 1)
-  } else {
-    0
-  }
-
-  Night { counts, most_moves, worth: @worth?.riders else 0, at_least }
-}
-
 fn run(options: Options) {
   // What's printed is the plan for the city that was read, and for the fleet that was given.
   claim before print_plan(plan, _, is_brief) {
@@ -207,14 +138,6 @@ fn print_plan(plan: Plan, work: Work?, is_brief: Bool) {
   }
 }
 
-// `cli.read` keeps only the last value of a repeated option, and if it were a List, the help would
-// say that it can be repeated. In a command line that it accepts, no value can look like an option.
-fn times_given(option: Str) -> Int {
-  args = Env.args()
-  operands_from = args.find_where(arg => arg == "--") else args.size
-  args[..operands_from].count(arg => arg == option or arg.starts_with("{option}="))
-}
-
 fn main() -> u8 {
   // It plans once, with the options that were typed, and prints nothing else but the help.
   claim before run(planned) {
@@ -227,11 +150,7 @@ fn main() -> u8 {
   // Once the options are read, it exits with 0 just if the whole plan was printed.
   claim if cli.read<Options> returned _ { (result == 0) == run returned _ }
 
-  options = cli.read<Options>("bikes-at-dawn") catch e { return cli.report(e) }
-  if times_given("--tonight") > 1 {
-    return cli.report(cli.invalid("bikes-at-dawn", "--tonight can only be given once"))
-  }
-
+  options = read_options() catch e { return cli.report(e) }
   run(options) catch e {
     return io.report(e.trouble.exit_code, "bikes-at-dawn: {system.unquoted_line(e.message)}")
   }
