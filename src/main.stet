@@ -20,14 +20,21 @@ table Trouble   | exit_code: u8 {
 
 type Failure { trouble: Trouble, message: Text }
 
+fn error_line(message: Str) -> LogLine { "bikes-at-dawn: {system.unquoted_line(message)}" }
+
 fn read_file(file: cli.File) -> Text {
   io.read_text(file.path()) catch e {
     fail Failure { trouble: :unreadable, message: "{e.unquoted()}" }
   }
 }
 
-fn wrong_figures(file: cli.File, mistake: Mistake) -> Failure {
-  Failure { trouble: :wrong_figures, message: "{file.text()}: {mistake.describe()}" }
+// A file's text, with its name for the messages about it.
+data Source { name: Text, text: Text }
+
+fn Source.of(file: cli.File) -> Source { Source { name: file.text(), text: read_file(file) } }
+
+fn wrong_figures(source: Source, mistake: Mistake) -> Failure {
+  Failure { trouble: :wrong_figures, message: "{source.name}: {mistake.describe()}" }
 }
 
 fn out_of_reach(shortage: Shortage, fleet: Size) -> Failure {
@@ -68,15 +75,17 @@ fn read_figures(options: Options) -> Figures {
     read_counts returned counts and result.city.can_hold(counts) and counts.sum() <= options.fleet
   }
 
-  station_text = read_file(options.stations)
-  chance_text = read_file(options.chances)
-  count_text = options.tonight.map(file => read_file(file))
-  listed = read_stations(station_text) catch e { fail wrong_figures(options.stations, e) }
-  city = read_city(chance_text, listed) catch e { fail wrong_figures(options.chances, e) }
+  // A file that can't be read is reported before any mistake in the figures.
+  stations_csv = Source.of(options.stations)
+  chances_csv = Source.of(options.chances)
+  tonight = options.tonight.map(file => Source.of(file))
 
-  (some(file), some(text)) = (options.tonight, count_text)
-    else return Figures { city, counts: none }
-  counts = read_counts(text, listed, options.fleet) catch e { fail wrong_figures(file, e) }
+  listed = read_stations(stations_csv.text) catch e { fail wrong_figures(stations_csv, e) }
+  city = read_city(chances_csv.text, listed) catch e { fail wrong_figures(chances_csv, e) }
+  counts = tonight.map(file => {
+    read_counts(file.text, listed, options.fleet) catch e { fail wrong_figures(file, e) }
+  })
+
   Figures { city, counts }
 }
 
@@ -116,11 +125,11 @@ fn run(options: Options) {
 // The crew's list has no place to say that a station was left with fewer bikes than were asked for.
 fn warn_of_small_stations(work: Work) {
   for small in work.plan.city.stations {
-    if small.docks >= work.night.at_least { continue }
+    if not work.night.is_too_small(small) { continue }
     docks = small.docks.with_noun("working dock", "working docks")
     outcome = if small.docks == 0 { "it gets no bikes" } else { "it's left full" }
     warning = "\"{small.name}\" has {docks}, too few for --at-least, so {outcome}"
-    io.print_error("bikes-at-dawn: {system.unquoted_line(warning)}")
+    io.print_error("{error_line(warning)}")
   }
 }
 
@@ -151,9 +160,7 @@ fn main() -> u8 {
   claim if cli.read<Options> returned _ { (result == 0) == run returned _ }
 
   options = read_options() catch e { return cli.report(e) }
-  run(options) catch e {
-    return io.report(e.trouble.exit_code, "bikes-at-dawn: {system.unquoted_line(e.message)}")
-  }
+  run(options) catch e { return io.report(e.trouble.exit_code, error_line(e.message)) }
 
   0
 }

@@ -21,6 +21,8 @@ pub data Night {
 // A station with too few docks can only be left full.
 fn Night.minimum(self, station: Station) -> Size { min(@at_least, station.docks) }
 
+pub fn Night.is_too_small(self, station: Station) -> Bool { @minimum(station) < @at_least }
+
 pub spec fn Night.leaves_enough(self, city: City, stocks: [Int]) -> Bool {
   stocks.size == city.stations.size
     and every i, station in city.stations { stocks[i] >= @at_least or stocks[i] == station.docks }
