@@ -25,11 +25,11 @@ pub spec fn Place.is_convex(self) -> Bool {
   if self is :station(costs, _) { costs.is_convex() }
 }
 
-pub spec fn fits(places: [Place], stocks: [Int]) -> Bool {
+pub spec fn fits_places(places: [Place], stocks: [Int]) -> Bool {
   stocks.size == places.size and every i in 0..places.size { places[i].can_hold(stocks[i]) }
 }
 
-pub spec fn total_cost(places: [Place], stocks: [Int]) -> Int {
+pub spec fn cost_at_places(places: [Place], stocks: [Int]) -> Int {
   range_list(0, min(places.size, stocks.size)).sum(i => places[i].cost(stocks[i]))
 }
 
@@ -51,21 +51,21 @@ pub spec fn can_top_up(places: [Place], now: [Int]) -> Bool {
 }
 
 pub spec fn is_reachable(places: [Place], now: [Int], most_moves: Int?, stocks: [Int]) -> Bool {
-  fits(places, stocks)
+  fits_places(places, stocks)
     and stocks.sum() == now.sum()
     and if most_moves is some(most) { taken(now, stocks) <= most }
 }
 
 // Counting `worth` for each move, `stocks` costs less than `other`, or the same with no more moves.
-pub spec fn is_as_good(
+pub spec fn is_as_good_a_morning(
   places: [Place],
   now: [Int],
   worth: Int,
   stocks: [Int],
   other: [Int],
 ) -> Bool {
-  ours = total_cost(places, stocks) + worth * taken(now, stocks)
-  theirs = total_cost(places, other) + worth * taken(now, other)
+  ours = cost_at_places(places, stocks) + worth * taken(now, stocks)
+  theirs = cost_at_places(places, other) + worth * taken(now, other)
   ours < theirs or (ours == theirs and taken(now, stocks) <= taken(now, other))
 }
 
@@ -80,7 +80,7 @@ pub fn rebalance(places: [Place], now: [Int], most_moves: Int?, worth: Integer) 
   claim is_reachable(places, now, most_moves, result)
   claim every other: List<Int> {
     if is_reachable(places, now, most_moves, other) {
-      is_as_good(places, now, worth.value(), result, other)
+      is_as_good_a_morning(places, now, worth.value(), result, other)
     }
   }
 
@@ -94,7 +94,7 @@ pub fn rebalance(places: [Place], now: [Int], most_moves: Int?, worth: Integer) 
   spec var low = greatest_loss(places, now, stocks, places.size), price = 0
   spec var high = max(steepest(places, stocks, places.size), low + worth.value() + 1)
   while moves != most_moves {
-    invariant fits(places, stocks) and stocks.sum() == now.sum()
+    invariant fits_places(places, stocks) and stocks.sum() == now.sum()
     invariant moves == taken(now, stocks) and if most_moves is some(most) { moves <= most }
     invariant are_savings_above(gains, places, stocks, 0)
     invariant are_savings_above(losses, places, stocks, -1)
@@ -121,7 +121,7 @@ pub fn rebalance(places: [Place], now: [Int], most_moves: Int?, worth: Integer) 
   prove moves == most_moves or all_stop_at(places, now, stocks, price, price - worth.value())
   prove every other: List<Int> {
     if is_reachable(places, now, most_moves, other) {
-      is_as_good(places, now, worth.value(), stocks, other)
+      is_as_good_a_morning(places, now, worth.value(), stocks, other)
     }
   } by {
     no_other_is_cheaper(places, now, stocks, other, high, low)
@@ -138,7 +138,7 @@ pub fn rebalance(places: [Place], now: [Int], most_moves: Int?, worth: Integer) 
 fn top_up(places: [Place], now: [Int]) -> (List<Int>, Int) {
   proved require can_top_up(places, now), every place in places { place.is_convex() }
 
-  claim fits(places, result.0) and result.0.sum() == now.sum()
+  claim fits_places(places, result.0) and result.0.sum() == now.sum()
   claim result.1 == lacking(places, now) and result.1 == taken(now, result.0)
   claim is_topped_up(places, now, result.0)
 
@@ -147,7 +147,7 @@ fn top_up(places: [Place], now: [Int]) -> (List<Int>, Int) {
   moves = stocks.sum() - now.sum()
   proof raising_adds_what_lacks(places, now, stocks, places.size)
   for made in 0..moves {
-    invariant fits(places, stocks) and stocks.sum() == now.sum() + moves - made
+    invariant fits_places(places, stocks) and stocks.sum() == now.sum() + moves - made
     invariant taken(now, stocks) == made
     invariant are_savings_above(losses, places, stocks, -1)
     invariant is_topped_up(places, now, stocks)

@@ -7,7 +7,7 @@ spec fn Costs.stops_at(self, stock: Int, price: Int) -> Bool {
 }
 
 // If every bike is charged that price, no other stock is cheaper.
-proof fn no_stock_is_cheaper(costs: Costs, stock: Int, other: Int, price: Int) {
+proof fn station_stock_is_cheapest(costs: Costs, stock: Int, other: Int, price: Int) {
   require costs.is_convex(), costs.stops_at(stock, price)
   require 0 <= stock < costs.by_stock.size, 0 <= other < costs.by_stock.size
   decreases (other - stock).abs()
@@ -15,8 +15,8 @@ proof fn no_stock_is_cheaper(costs: Costs, stock: Int, other: Int, price: Int) {
   claim if other > stock { costs.saving(other - 1) <= price }
   claim if other < stock { costs.saving(other) >= price }
 
-  if other > stock { no_stock_is_cheaper(costs, stock, other - 1, price) }
-  if other < stock { no_stock_is_cheaper(costs, stock, other + 1, price) }
+  if other > stock { station_stock_is_cheapest(costs, stock, other - 1, price) }
+  if other < stock { station_stock_is_cheapest(costs, stock, other + 1, price) }
 }
 
 // The same, added up over the first `count` stations.
@@ -27,23 +27,25 @@ proof fn no_division_is_cheaper(
   price: Int,
   count: Int,
 ) {
-  require fits(stations, stocks), fits(stations, other), 0 <= count <= stations.size
+  require fits_stations(stations, stocks),
+    fits_stations(stations, other),
+    0 <= count <= stations.size
   require every i, costs in stations { costs.is_convex() and costs.stops_at(stocks[i], price) }
   claim range_list(0, count).sum(i => stations[i].at(stocks[i])) + price * stocks[..count].sum()
     <= range_list(0, count).sum(i => stations[i].at(other[i])) + price * other[..count].sum()
 
   if count > 0 {
     no_division_is_cheaper(stations, stocks, other, price, count - 1)
-    no_stock_is_cheaper(stations[count - 1], stocks[count - 1], other[count - 1], price)
+    station_stock_is_cheapest(stations[count - 1], stocks[count - 1], other[count - 1], price)
   }
 }
 
 // A division is the best if all stations stop at one price, which is 0 unless the bikes ran out.
 proof fn one_price_is_best(stations: [Costs], stocks: [Int], other: [Int], price: Int) {
-  require fits(stations, stocks), fits(stations, other)
+  require fits_stations(stations, stocks), fits_stations(stations, other)
   require every i, costs in stations { costs.is_convex() and costs.stops_at(stocks[i], price) }
   require price == 0 or (price > 0 and other.sum() <= stocks.sum())
-  claim is_as_good(stations, stocks, other)
+  claim is_as_good_a_division(stations, stocks, other)
 
   no_division_is_cheaper(stations, stocks, other, price, stations.size)
 

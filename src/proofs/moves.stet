@@ -48,7 +48,7 @@ spec fn steepest(places: [Place], now: [Int], count: Int) -> Int {
   max(steepest(places, now, at), max(places[at].saving(now[at]), -places[at].saving(now[at] - 1)))
 }
 
-proof fn savings_diminish(place: Place, stock: Int) {
+proof fn next_bike_saves_no_more(place: Place, stock: Int) {
   require place.is_convex()
   claim if stock > 0 and place.can_hold(stock + 1) {
     place.saving(stock) <= place.saving(stock - 1)
@@ -100,7 +100,7 @@ proof fn raising_adds_what_lacks(places: [Place], now: [Int], raised: [Int], cou
 }
 
 proof fn least_loss_keeps_order(places: [Place], now: [Int], stocks: [Int], from: Int) {
-  require fits(places, stocks), every place in places { place.is_convex() }
+  require fits_places(places, stocks), every place in places { place.is_convex() }
   require is_topped_up(places, now, stocks)
   require 0 <= from < places.size, stocks[from] > places[from].minimum()
   require no_loss_is_below(places, stocks, places[from].saving(stocks[from] - 1))
@@ -109,7 +109,7 @@ proof fn least_loss_keeps_order(places: [Place], now: [Int], stocks: [Int], from
   claim is_topped_up(places, now, after)
   claim taken(now, after) == taken(now, stocks) + 1
 
-  savings_diminish(places[from], stocks[from] - 1)
+  next_bike_saves_no_more(places[from], stocks[from] - 1)
 }
 
 // The best move never undoes an earlier one, and its own gain and loss are the new prices.
@@ -122,7 +122,7 @@ proof fn best_move_keeps_prices(
   from: Int,
   to: Int,
 ) {
-  require fits(places, stocks), every place in places { place.is_convex() }
+  require fits_places(places, stocks), every place in places { place.is_convex() }
   require all_stop_at(places, now, stocks, high, low), high >= low
   require 0 <= from < places.size, 0 <= to < places.size
   require stocks[from] > places[from].minimum(), places[to].can_hold(stocks[to] + 1)
@@ -142,10 +142,10 @@ proof fn best_move_keeps_prices(
   claim all_stop_at(places, now, after, gain, loss)
   claim taken(now, after) == taken(now, stocks) + 1
 
-  savings_diminish(places[from], stocks[from])
-  savings_diminish(places[from], stocks[from] - 1)
-  savings_diminish(places[to], stocks[to])
-  savings_diminish(places[to], stocks[to] + 1)
+  next_bike_saves_no_more(places[from], stocks[from])
+  next_bike_saves_no_more(places[from], stocks[from] - 1)
+  next_bike_saves_no_more(places[to], stocks[to])
+  next_bike_saves_no_more(places[to], stocks[to] + 1)
   prove from != to and stocks[from] <= now[from] and stocks[to] >= now[to]
   prove taken(now, between) == taken(now, stocks) + 1
   prove taken(now, after) == taken(now, between)
@@ -156,7 +156,14 @@ spec fn Place.priced(self, now: Int, stock: Int, high: Int, low: Int) -> Int {
   @cost(stock) + high * stock + (high - low) * max(now - stock, 0)
 }
 
-proof fn no_stock_is_cheaper(place: Place, now: Int, stock: Int, other: Int, high: Int, low: Int) {
+proof fn place_stock_is_cheapest(
+  place: Place,
+  now: Int,
+  stock: Int,
+  other: Int,
+  high: Int,
+  low: Int,
+) {
   require place.is_convex(), place.stops_at(now, stock, high, low), high >= low
   require place.can_hold(stock), place.can_hold(other)
   decreases (other - stock).abs()
@@ -164,13 +171,17 @@ proof fn no_stock_is_cheaper(place: Place, now: Int, stock: Int, other: Int, hig
   claim if other > stock { place.saving(other - 1) <= place.saving(stock) }
   claim if other < stock { place.saving(other) >= place.saving(stock - 1) }
 
-  if other > stock { no_stock_is_cheaper(place, now, stock, other - 1, high, low) }
+  if other > stock {
+    place_stock_is_cheapest(place, now, stock, other - 1, high, low)
+  }
 
-  if other < stock { no_stock_is_cheaper(place, now, stock, other + 1, high, low) }
+  if other < stock {
+    place_stock_is_cheapest(place, now, stock, other + 1, high, low)
+  }
 }
 
 // The same, added up over the first `count` places.
-proof fn no_stocks_are_cheaper(
+proof fn place_stocks_are_cheapest(
   places: [Place],
   now: [Int],
   stocks: [Int],
@@ -179,7 +190,9 @@ proof fn no_stocks_are_cheaper(
   low: Int,
   count: Int,
 ) {
-  require fits(places, stocks), fits(places, other), every place in places { place.is_convex() }
+  require fits_places(places, stocks),
+    fits_places(places, other),
+    every place in places { place.is_convex() }
   require all_stop_at(places, now, stocks, high, low), high >= low, 0 <= count <= places.size
   claim range_list(0, count).sum(i => places[i].cost(stocks[i]))
       + high * stocks[..count].sum()
@@ -190,8 +203,8 @@ proof fn no_stocks_are_cheaper(
 
   if count > 0 {
     at = count - 1
-    no_stocks_are_cheaper(places, now, stocks, other, high, low, at)
-    no_stock_is_cheaper(places[at], now[at], stocks[at], other[at], high, low)
+    place_stocks_are_cheapest(places, now, stocks, other, high, low, at)
+    place_stock_is_cheapest(places[at], now[at], stocks[at], other[at], high, low)
   }
 }
 
@@ -204,10 +217,12 @@ proof fn no_other_is_cheaper(
   high: Int,
   low: Int,
 ) {
-  require fits(places, stocks), fits(places, other), every place in places { place.is_convex() }
+  require fits_places(places, stocks),
+    fits_places(places, other),
+    every place in places { place.is_convex() }
   require all_stop_at(places, now, stocks, high, low), high >= low, stocks.sum() == other.sum()
-  claim total_cost(places, stocks) + (high - low) * taken(now, stocks)
-    <= total_cost(places, other) + (high - low) * taken(now, other)
+  claim cost_at_places(places, stocks) + (high - low) * taken(now, stocks)
+    <= cost_at_places(places, other) + (high - low) * taken(now, other)
 
-  no_stocks_are_cheaper(places, now, stocks, other, high, low, places.size)
+  place_stocks_are_cheapest(places, now, stocks, other, high, low, places.size)
 }

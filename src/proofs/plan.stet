@@ -101,10 +101,13 @@ proof fn costs_stand_for_city(costs: [Costs], city: City) {
     costs_are_convex(costs[i], city.stations[i])
   }
 
-  claim every stocks: List<Int> { city.can_hold(stocks) == division.fits(costs, stocks) }
+  claim every stocks: List<Int> {
+    city.can_hold(stocks) == division.fits_stations(costs, stocks)
+  }
+
   claim every stocks: List<Int> {
     if city.can_hold(stocks) {
-      division.total_cost(costs, stocks) == city.disappointments(stocks)
+      division.division_cost(costs, stocks) == city.disappointments(stocks)
     }
   }
 }

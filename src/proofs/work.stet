@@ -75,7 +75,9 @@ proof fn sums_agree(
   held: [Int],
   count: Int,
 ) {
-  require are_places_of(places, city), moves.fits(places, held), 0 <= count <= city.stations.size
+  require are_places_of(places, city),
+    moves.fits_places(places, held),
+    0 <= count <= city.stations.size
   require now.size == places.size, now[1..] == night.counts
 
   spec stocks = held[1..]
@@ -101,15 +103,15 @@ proof fn places_stand_for_city(places: [Place], city: City, night: Night, now: [
     held.size == places.size
   require now.size == places.size, now[1..] == night.counts, held.sum() == now.sum()
   claim held.sum() == held[0] + held[1..].sum()
-  claim moves.fits(places, held)
+  claim moves.fits_places(places, held)
     == (held[0] >= 0 and city.can_hold(held[1..]) and night.leaves_enough(city, held[1..]))
-  claim if moves.fits(places, held) {
-    moves.total_cost(places, held) == city.disappointments(held[1..]) * certain
+  claim if moves.fits_places(places, held) {
+    moves.cost_at_places(places, held) == city.disappointments(held[1..]) * certain
       and moves.taken(now, held) == night.moves_to(held[1..])
   }
 
   bikes_are_kept(night, held[1..])
-  if moves.fits(places, held) {
+  if moves.fits_places(places, held) {
     sums_agree(places, city, night, now, held, city.stations.size)
   }
 }
@@ -130,7 +132,7 @@ proof fn best_for_places_is_best(
   require moves.is_reachable(places, now, night.most_moves, morning)
   require every other: List<Int> {
     if moves.is_reachable(places, now, night.most_moves, other) {
-      moves.is_as_good(places, now, worth.value(), morning, other)
+      moves.is_as_good_a_morning(places, now, worth.value(), morning, other)
     }
   }
 
@@ -150,7 +152,7 @@ proof fn best_for_places_is_best(
       prove 0 <= other.sum()
       places_stand_for_city(places, plan.city, night, now, held)
       prove moves.is_reachable(places, now, night.most_moves, held)
-      prove moves.is_as_good(places, now, worth.value(), morning, held)
+      prove moves.is_as_good_a_morning(places, now, worth.value(), morning, held)
     }
   }
 
