@@ -1,21 +1,7 @@
 // Shares a fleet out among stations, given what each stock would cost at each of them.
 part proofs/division
 
-import big { Integer }
-
-// A station's disappointments for each starting stock, from empty to full.
-pub data Costs { by_stock: List<Integer> } where by_stock.size > 0
-
-pub spec fn Costs.at(self, stock: Int) -> Int {
-  if 0 <= stock < @by_stock.size { @by_stock[stock].value() } else { 0 }
-}
-
-// No bike saves more than the one before it did.
-pub spec fn Costs.is_convex(self) -> Bool {
-  every stock in 1..@by_stock.size - 1 {
-    @at(stock) - @at(stock + 1) <= @at(stock - 1) - @at(stock)
-  }
-}
+import ./costs { Costs, choose }
 
 // `stocks` has the bikes for each station, in the order that the stations were given.
 pub data Division { stocks: List<Int>, depot: Int }
@@ -68,9 +54,10 @@ pub fn divide(stations: [Costs], fleet: Size) -> Division {
       }
     }
 
-    best = find_best_saving(savings) else break
+    (best, saving) = choose(:first_largest, savings, each => each) else break
+    if saving.sign() <= 0 { break }
     if depot == 0 {
-      spec price = savings[best].value()
+      spec price = saving.value()
       break
     }
 
@@ -88,36 +75,4 @@ pub fn divide(stations: [Costs], fleet: Size) -> Division {
   }
 
   Division { stocks, depot }
-}
-
-pub spec fn Costs.saving(self, stock: Int) -> Int {
-  if stock + 1 < @by_stock.size { @at(stock) - @at(stock + 1) } else { 0 }
-}
-
-// Returns what one more bike would save, which is nothing at a station that has no dock for it.
-pub fn Costs.next_saving(self, stock: Int) -> Integer {
-  require 0 <= stock < @by_stock.size
-  claim result.value() == @saving(stock)
-
-  if stock + 1 == @by_stock.size { return Integer.from_int(0) }
-  @by_stock[stock].sub(@by_stock[stock + 1])
-}
-
-// Returns the position of the first of the largest savings, or none if none is above zero.
-fn find_best_saving(savings: [Integer]) -> Size? {
-  claim if result is some(best) {
-    best < savings.size
-      and savings[best].value() > 0
-      and every saving in savings { saving.value() <= savings[best].value() }
-  } else {
-    every saving in savings { saving.value() <= 0 }
-  }
-
-  if savings.is_empty() { return none }
-  var best = 0
-  for at, saving in savings {
-    if saving.compare(savings[best]) > 0 { best = at }
-  }
-
-  if savings[best].sign() > 0 { best } else { none }
 }

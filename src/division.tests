@@ -1,3 +1,5 @@
+import big { Integer }
+
 fn divide_among(curves: [List<Int>], fleet: Size) -> Division {
   divide(curves.map(curve => Costs { by_stock: curve.map(Integer.from_int) }), fleet)
 }

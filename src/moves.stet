@@ -2,7 +2,7 @@
 part proofs/moves
 
 import big { Integer }
-import ./division { Costs }
+import ./costs { Costs, choose }
 
 // The depot takes any number of bikes, and costs nothing whatever it holds. A station has to be
 // left with at least its `minimum`.
@@ -101,9 +101,9 @@ pub fn rebalance(places: [Place], now: [Int], most_moves: Int?, worth: Integer) 
     invariant high - low > worth.value() and all_stop_at(places, now, stocks, high, low)
 
     spec price = low + worth.value()
-    (to, gain) = first_largest(gains) else break
+    (to, gain) = choose(:first_largest, gains, each => each) else break
     spec price = max(price, gain.value())
-    (from, loss) = last_smallest(losses) else break
+    (from, loss) = choose(:last_smallest, losses, each => each) else break
     if gain.sub(loss).compare(worth) <= 0 { break }
 
     proof best_move_keeps_prices(places, now, stocks, high, low, from, to)
@@ -152,7 +152,8 @@ fn top_up(places: [Place], now: [Int]) -> (List<Int>, Int) {
     invariant are_savings_above(losses, places, stocks, -1)
     invariant is_topped_up(places, now, stocks)
 
-    (from, _) = last_smallest(losses) else panic("there are bikes enough for the minimums")
+    (from, _) = choose(:last_smallest, losses, each => each)
+      else panic("there are bikes enough for the minimums")
     proof least_loss_keeps_order(places, now, stocks, from)
     stocks[from] -= 1
     losses[from] = places[from].saving_above(stocks[from] - 1)
@@ -174,48 +175,4 @@ fn Place.saving_above(self, stock: Int) -> Integer? {
       none
     }
   }
-}
-
-fn first_largest(savings: [Integer?]) -> (Size, read Integer)? {
-  claim if result is some((at, found)) {
-    at < savings.size
-      and savings[at] is some(chosen)
-      and chosen.value() == found.value()
-      and every entry in savings {
-        if entry is some(saving) { saving.value() <= found.value() }
-      }
-  } else {
-    every entry in savings { entry is none }
-  }
-
-  var best: (Size, read Integer)? = none
-  for at, entry in savings {
-    saving = entry else continue
-    if best is some((_, largest)) and saving.compare(largest) <= 0 { continue }
-    best = (at, saving)
-  }
-
-  best
-}
-
-fn last_smallest(savings: [Integer?]) -> (Size, read Integer)? {
-  claim if result is some((at, found)) {
-    at < savings.size
-      and savings[at] is some(chosen)
-      and chosen.value() == found.value()
-      and every entry in savings {
-        if entry is some(saving) { saving.value() >= found.value() }
-      }
-  } else {
-    every entry in savings { entry is none }
-  }
-
-  var best: (Size, read Integer)? = none
-  for at, entry in savings {
-    saving = entry else continue
-    if best is some((_, smallest)) and saving.compare(smallest) > 0 { continue }
-    best = (at, saving)
-  }
-
-  best
 }

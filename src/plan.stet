@@ -2,8 +2,9 @@
 part proofs/plan
 
 import parallel
+import ./costs { Costs }
 import ./curve { Curve, morning_count, turned_away }
-import ./division { Costs, Division }
+import ./division { Division }
 import ./station { Period, Station }
 
 // Every station has the same periods, each split into the same number of outcomes. So all their
@@ -70,15 +71,11 @@ pub fn Plan.new(take city: City, fleet: Size) -> Plan {
   claim result.city == old city and result.fleet == fleet
 
   curves = parallel.map(city.stations, station => Curve.of(station))
-  costs = curves.map(costs_of)
+  costs = curves.map(Costs.of)
   proof stations_share_their_mornings(city)
   proof costs_stand_for_city(costs, city)
   Division { stocks, depot } = division.divide(costs, fleet)
   Plan { city, fleet, curves, stocks, depot }
-}
-
-fn costs_of(station_curve: Curve) -> Costs {
-  Costs { by_stock: station_curve.points.map(point => point.total()) }
 }
 
 // Moving one bike between stations can never improve the recommended division.

@@ -3,8 +3,8 @@ part proofs/work
 
 import big { Integer }
 import ./chances { Chance, certain }
-import ./curve { Curve, morning_count }
-import ./division { Costs }
+import ./costs { Costs }
+import ./curve { morning_count }
 import ./moves { Place }
 import ./plan { City, Plan, disappointed, savings_diminish }
 import ./station { Station }
@@ -98,9 +98,10 @@ pub fn Work.new(plan: Plan, take night: Night) -> Work {
   if night.most_moves is some(most) and lacking > most { fail Shortage.moves(lacking, most) }
 
   // Ties favor the earlier place, so with the depot first, they leave the fewest bikes at stations.
+  // Riders are counted in the units of a chance, to be compared exactly with a move's worth.
   places = [Place.depot] + List.filled_by(
     minimums.size,
-    at => Place.station(scaled_costs(plan.curves[at]), minimums[at]),
+    at => Place.station(Costs.of(plan.curves[at]).times(certain), minimums[at]),
   )
   now = [plan.fleet - night.counts.sum()] + night.counts
   worth = plan.curves[0].mornings.mul_int(night.worth.units)
@@ -109,11 +110,6 @@ pub fn Work.new(plan: Plan, take night: Night) -> Work {
   morning = moves.rebalance(places, now, night.most_moves, worth)
   proof best_for_places_is_best(places, plan, night, now, worth, morning)
   Work { plan, night, stocks: morning[1..], depot: morning[0] }
-}
-
-// Counts riders in the units of a chance, so that they can be compared exactly with a move's worth.
-fn scaled_costs(curve: Curve) -> Costs {
-  Costs { by_stock: curve.points.map(point => point.total().mul_int(certain)) }
 }
 
 // With no limit, and moves that cost nothing, the work is as good as the recommended division, if

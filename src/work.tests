@@ -1,3 +1,4 @@
+import ./curve { Curve }
 import ./model { Event, FewDocks, SmallStation }
 import ./plan { City }
 import ./station { Period, Station }
