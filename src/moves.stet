@@ -85,25 +85,26 @@ pub fn rebalance(places: [Place], now: [Int], most_moves: Int?, worth: Integer) 
   }
 
   var (stocks, moves) = top_up(places, now)
+  var margins = Margins(places, stocks)
 
-  // What one more bike would save at each place, and what its last bike does.
-  var gains = List.filled_by(places.size, at => places[at].saving_above(stocks[at]))
-  var losses = List.filled_by(places.size, at => places[at].saving_above(stocks[at] - 1))
+  // `low` is what the latest move lost where its bike was collected.
+  spec var low = greatest_loss(places, now, stocks, places.size)
 
-  // The latest move's gain and loss, and a price at which no other move would pay.
-  spec var low = greatest_loss(places, now, stocks, places.size), price = 0
+  // `high` is what that move gained where its bike was dropped.
   spec var high = max(steepest(places, stocks, places.size), low + worth.value() + 1)
+
+  // `price` is one at which no other move would pay.
+  spec var price = 0
   while moves != most_moves {
     invariant fits_places(places, stocks) and stocks.sum() == now.sum()
     invariant moves == taken(now, stocks) and if most_moves is some(most) { moves <= most }
-    invariant are_savings_above(gains, places, stocks, 0)
-    invariant are_savings_above(losses, places, stocks, -1)
+    invariant margins.are_of(places, stocks)
     invariant high - low > worth.value() and all_stop_at(places, now, stocks, high, low)
 
     spec price = low + worth.value()
-    (to, gain) = choose(:first_largest, gains, each => each) else break
+    (to, gain) = choose(:first_largest, margins.gains, each => each) else break
     spec price = max(price, gain.value())
-    (from, loss) = choose(:last_smallest, losses, each => each) else break
+    (from, loss) = choose(:last_smallest, margins.losses, each => each) else break
     if gain.sub(loss).compare(worth) <= 0 { break }
 
     proof best_move_keeps_prices(places, now, stocks, high, low, from, to)
@@ -112,10 +113,8 @@ pub fn rebalance(places: [Place], now: [Int], most_moves: Int?, worth: Integer) 
     stocks[from] -= 1
     stocks[to] += 1
     moves += 1
-    gains[from] = places[from].saving_above(stocks[from])
-    losses[from] = places[from].saving_above(stocks[from] - 1)
-    gains[to] = places[to].saving_above(stocks[to])
-    losses[to] = places[to].saving_above(stocks[to] - 1)
+    margins.update(places, stocks, from)
+    margins.update(places, stocks, to)
   }
 
   prove moves == most_moves or all_stop_at(places, now, stocks, price, price - worth.value())
@@ -143,24 +142,44 @@ fn top_up(places: [Place], now: [Int]) -> (List<Int>, Int) {
   claim is_topped_up(places, now, result.0)
 
   var stocks = List.filled_by(places.size, at => max(now[at], places[at].minimum()))
-  var losses = List.filled_by(places.size, at => places[at].saving_above(stocks[at] - 1))
+  var margins = Margins(places, stocks)
   moves = stocks.sum() - now.sum()
   proof raising_adds_what_lacks(places, now, stocks, places.size)
   for made in 0..moves {
     invariant fits_places(places, stocks) and stocks.sum() == now.sum() + moves - made
     invariant taken(now, stocks) == made
-    invariant are_savings_above(losses, places, stocks, -1)
+    invariant margins.are_of(places, stocks)
     invariant is_topped_up(places, now, stocks)
 
-    (from, _) = choose(:last_smallest, losses, each => each)
+    (from, _) = choose(:last_smallest, margins.losses, each => each)
       else panic("there are bikes enough for the minimums")
     proof least_loss_keeps_order(places, now, stocks, from)
     stocks[from] -= 1
-    losses[from] = places[from].saving_above(stocks[from] - 1)
+    margins.update(places, stocks, from)
   }
 
   (stocks, moves)
 }
+
+// What one more bike would save at each place, and what its last bike does. An entry is none if the
+// place can't take or spare that bike. Two lists are quicker to search than one list of pairs.
+data Margins { gains: List<Integer?>, losses: List<Integer?> }
+
+fn Margins.new(places: [Place], stocks: [Int]) -> Margins {
+  Margins {
+    gains: List.filled_by(places.size, at => places[at].gain(stocks[at])),
+    losses: List.filled_by(places.size, at => places[at].loss(stocks[at])),
+  }
+}
+
+// Call this when the stock at a place has changed.
+fn Margins.update(edit self, places: [Place], stocks: [Int], at: Size) {
+  @gains[at] = places[at].gain(stocks[at])
+  @losses[at] = places[at].loss(stocks[at])
+}
+
+fn Place.gain(self, stock: Int) -> Integer? { @saving_above(stock) }
+fn Place.loss(self, stock: Int) -> Integer? { @saving_above(stock - 1) }
 
 // Returns what's saved by one bike more than `stock`, or none if the place can't hold both stocks.
 fn Place.saving_above(self, stock: Int) -> Integer? {

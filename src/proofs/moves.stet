@@ -8,15 +8,14 @@ spec fn Place.is_saving_above(self, entry: Integer?, stock: Int) -> Bool {
     and if entry is some(found) { found.value() == @saving(stock) }
 }
 
-spec fn are_savings_above(
-  entries: [Integer?],
-  places: [Place],
-  stocks: [Int],
-  offset: Int,
-) -> Bool {
-  entries.size == places.size
+spec fn Margins.are_of(self, places: [Place], stocks: [Int]) -> Bool {
+  @gains.size == places.size
+    and @losses.size == places.size
     and stocks.size == places.size
-    and every i in 0..places.size { places[i].is_saving_above(entries[i], stocks[i] + offset) }
+    and every i in 0..places.size {
+      places[i].is_saving_above(@gains[i], stocks[i])
+        and places[i].is_saving_above(@losses[i], stocks[i] - 1)
+    }
 }
 
 // A place would choose this stock if it paid `high` for each bike that it's given, and was paid
