@@ -35,6 +35,14 @@ fn work_table(work: Work) -> Text {
 
 const work_alignments: List<unicode.Align> = [:left, :right, :right, :right, :right]
 
+// What the crew does at one station. It never both collects and drops.
+data Task { collect: Int, drop: Int }
+
+fn task_at(work: Work, at: Size) -> Task {
+  change = work.stocks[at] - work.night.counts[at]
+  Task { collect: max(-change, 0), drop: max(change, 0) }
+}
+
 fn work_rows(work: Work) -> List<List<Text>> {
   spec changed = changed_stations(work, work.stocks.size)
   claim result.size == changed.size + 1
@@ -48,8 +56,7 @@ fn work_rows(work: Work) -> List<List<Text>> {
     now = work.night.counts[at]
     morning = work.stocks[at]
     if now == morning { continue }
-    collect = max(now - morning, 0)
-    drop = max(morning - now, 0)
+    Task { collect, drop } = task_at(work, at)
     rows.push([station.name, "{now}", "{collect}", "{drop}", "{morning}"])
   }
 
@@ -67,9 +74,10 @@ fn moves_line(work: Work) -> Text {
       + " dropped)".bytes
 
   var collected = 0, dropped = 0
-  for at, now in work.night.counts {
-    collected += max(now - work.stocks[at], 0)
-    dropped += max(work.stocks[at] - now, 0)
+  for at in 0..work.stocks.size {
+    task = task_at(work, at)
+    collected += task.collect
+    dropped += task.drop
   }
 
   "Moves: {max(collected, dropped)} ({collected} collected, {dropped} dropped)"
