@@ -38,4 +38,4 @@ These add to SPEC.md and README.md.
 ### Refusing
 - `--moves`, `--worth` and `--at-least` need `--tonight` even if they're 0, and a second `--tonight` is refused even if it names the same file. Of any other repeated option, the last counts.
 - Only the first mistake is reported, and no plan is printed. The order is the options, a file that can't be read, the stations, the chances, the count, too few bikes for `--at-least`, and then too few moves.
-- Within a file, a bad, unknown or repeated row is refused by its line. A missing row comes next, and is refused by its station's name, the first-listed first. Last come periods that are too far apart, or counts that add up to more than the fleet.
+- Within a file, a bad, unknown or repeated row is refused by its line. A missing row comes next, and is named by its earliest time and then its first-listed station. Last come periods that are too far apart, or counts that add up to more than the fleet.

@@ -1,13 +1,27 @@
 # Bikes at Dawn
 
-Works out how many riders can be expected to find no bike or no free dock, for every stock that each station could start the morning with. It then shares out the fleet so as to disappoint the fewest. Given where the bikes are now, it tells the crew what to collect and drop.
+Bikes at Dawn helps a planner decide how many bikes to leave at each station overnight. You give it each station's working docks, and the chances of a rental or a return in each short period of the morning. It works out how many riders can be expected to find no bike or no free dock, and shares out the fleet so as to disappoint the fewest. If you also tell it where the bikes are now, it lists what the crew should collect and drop.
 
 ## Running it
 
+Build it once, from the top of the project:
+
     stet release -o out/bikes-at-dawn
+
+This command shares out six bikes among the three stations in example/:
+
     out/bikes-at-dawn --fleet 6 example/stations.csv example/chances.csv
 
-It prints a curve like this for each station, and then the division. `--brief` leaves out the curves.
+It prints:
+
+    Lavapiés (5 working docks)
+    Bikes  No bike  No dock   Total
+        0   3.1880   0.0000  3.1880
+        1   2.2183   0.0000  2.2183
+        2   1.3376   0.0002  1.3377
+        3   0.6417   0.0019  0.6436
+        4   0.2122   0.0203  0.2325  <- recommended
+        5   0.0353   0.1786  0.2139
 
     Ópera (4 working docks)
     Bikes  No bike  No dock   Total
@@ -16,6 +30,13 @@ It prints a curve like this for each station, and then the division. `--brief` l
         2   0.2130   0.1690  0.3820  <- recommended
         3   0.0592   0.4629  0.5221
         4   0.0117   1.0404  1.0522
+
+    Nuevos Ministerios (3 working docks)
+    Bikes  No bike  No dock   Total
+        0   0.1402   0.7161  0.8563  <- recommended
+        1   0.0176   1.4131  1.4307
+        2   0.0022   2.3071  2.3092
+        3   0.0004   3.2826  3.2830
 
     Recommended division
     Station             Docks  Bikes  No bike  No dock   Total
@@ -26,17 +47,26 @@ It prints a curve like this for each station, and then the division. `--brief` l
 
     Fleet of 6: 6 at stations, 0 in the depot
 
-A bike that wouldn't help anywhere stays in the depot.
+Each station's table is its *curve*, which gives the riders whom it can be expected to turn away for each stock that it could start with. The last table is the *division* of the fleet. A bike that wouldn't help anywhere stays in the depot. Add `--brief` to leave out the curves.
 
-It exits with 1 for a mistake in the figures or too few bikes or moves for `--at-least`, 2 for a wrong option or an unreadable file, 3 if the plan couldn't be written, 102 if memory ran out, and 141 if its reader stopped early, as `head` does.
+The command exits with 0 once it has printed the plan. It exits with 1 for a mistake in the figures or too few bikes or moves for `--at-least`, 2 for a wrong option or an unreadable file, 3 if the plan couldn't be written, 102 if memory ran out, and 141 if its reader stopped early, as `head` does.
 
 ## Tonight's work
 
-`--tonight` names a count of the bikes that stand at each station now. The rest of the fleet is in the depot. It can only be given once, so put all districts in one file.
+`--tonight` names a count of the bikes that stand at each station now. The rest of the fleet is in the depot. The option can only be given once, so put all districts in one file. After the division, the command then lists the stations whose stock should change, or says `Nothing to move`. Here the crew has time for three moves:
 
-    out/bikes-at-dawn --fleet 6 --tonight example/tonight.csv --moves 3 example/stations.csv example/chances.csv
+    out/bikes-at-dawn --fleet 6 --brief --tonight example/tonight.csv --moves 3 example/stations.csv example/chances.csv
 
-After the division, it lists the stations whose stock should change, or says `Nothing to move`:
+It prints:
+
+    Recommended division
+    Station             Docks  Bikes  No bike  No dock   Total
+    Lavapiés                5      4   0.2122   0.0203  0.2325
+    Ópera                   4      2   0.2130   0.1690  0.3820
+    Nuevos Ministerios      3      0   0.1402   0.7161  0.8563
+    All stations           12      6   0.5654   0.9054  1.4708
+
+    Fleet of 6: 6 at stations, 0 in the depot
 
     Tonight's work
     Station             Now  Collect  Drop  Morning
@@ -60,11 +90,20 @@ All three need `--tonight`. Of the work that they allow, the one that's chosen h
 
 ### A few bikes at every station
 
-The work above empties Nuevos Ministerios, since it fills up later, and an early rider there finds nothing. To stop that:
+The work above empties Nuevos Ministerios, since it fills up later, and an early rider there finds nothing. This command leaves a bike there:
 
-    out/bikes-at-dawn --fleet 6 --tonight example/tonight.csv --at-least 1 example/stations.csv example/chances.csv
+    out/bikes-at-dawn --fleet 6 --brief --tonight example/tonight.csv --at-least 1 example/stations.csv example/chances.csv
 
-The curves and the division stay as they are, so the division may still show fewer than N. The work becomes:
+It prints:
+
+    Recommended division
+    Station             Docks  Bikes  No bike  No dock   Total
+    Lavapiés                5      4   0.2122   0.0203  0.2325
+    Ópera                   4      2   0.2130   0.1690  0.3820
+    Nuevos Ministerios      3      0   0.1402   0.7161  0.8563
+    All stations           12      6   0.5654   0.9054  1.4708
+
+    Fleet of 6: 6 at stations, 0 in the depot
 
     Tonight's work
     Station             Now  Collect  Drop  Morning
@@ -76,6 +115,8 @@ The curves and the division stay as they are, so the division may still show few
     Depot: 1 now, 0 in the morning
     Disappointments: 6.0194 without the work, 2.2897 with it
 
+The curves and the division take no account of `--at-least`, so the division may still show fewer than N.
+
 No station is collected down to fewer than N. One that has fewer is brought up, even if that saves no more than `--worth` or disappoints more riders, so the figure with the work may be higher than the one without it. The bikes come from wherever they're missed least, and their moves count toward `--moves`.
 
 - **A station with fewer than N working docks gets as many bikes as fit.** Each has a line on standard error with its name and its working docks, in the order of the stations file.
@@ -83,7 +124,7 @@ No station is collected down to fewer than N. One that has fewer is brought up, 
 
 ## The files
 
-All are CSV in UTF-8, with a header. Semicolons and decimal commas, as a Spanish spreadsheet saves them, work too.
+All three files are CSV in UTF-8, with a header. Semicolons and decimal commas, as a Spanish spreadsheet saves them, work too.
 
 Lines may end in LF, CR LF, CR CR LF or a lone CR, even within one file, and the last needs no end.
 
@@ -91,12 +132,12 @@ A row is one line. A cell with a line break in it is refused, even in a column t
 
 Quoted cells on one line are fine, and may have plain spaces or tabs around them, but no other text. In a cell that doesn't begin with a quote, such as `26" wheels`, a quote is an ordinary character.
 
+The first file lists the stations, each with from 0 to 1000 working docks:
+
     station,working_docks
     Ópera,4
 
-A station has from 0 to 1000 working docks.
-
-The second has a row for each station and each period, in any order:
+The second has the chances. It needs exactly one row for each station and each period, in any order:
 
     station,time,rental,return,nothing
     Ópera,08:00,0.30,0.20,0.50
@@ -115,73 +156,37 @@ The count for `--tonight` has exactly one row for each station, with a whole num
     station,bikes
     Ópera,3
 
-Check two things yourself, since neither gets a warning:
+## Limits
+
+Check these things yourself, since none of them gets a warning:
 
 - **A period that every station lacks isn't refused,** because times needn't be evenly spaced. The plan just leaves it out. With only one station, that goes for any row that you leave out.
-- **Periods that cross midnight and span twelve hours or more still aren't noticed,** unless two neighbours are more than twelve hours apart. 00:00 is then taken to come before 23:59.
+- **Periods that cross midnight and span twelve hours or more aren't noticed,** unless two neighbours are more than twelve hours apart. 00:00 is then taken to come before 23:59.
+- **A file that's cut short can still give a plan,** if the cut falls between periods or within its last number. A count that ends in `Sol,15`, cut to `Sol,1`, is taken for one bike.
+- **A misspelled `nothing` is just another column,** so its check is off.
 
 The arithmetic is exact, so the time grows with the docks, with the decimal places that are kept, and with the square of the periods. On four cores, 600 stations of 30 docks with chances to four places take about 2 seconds for 360 periods, and 14 seconds for 1,440. With unrounded chances, as a script writes them, they take about 5 and 65 seconds. At that size, `--tonight` adds too little time to notice.
 
+**Periods of one second are slow.** Six hours of them took over 20 seconds for only four stations.
+
 ## What's proved
 
-The proofs are about the plans that are printed, and about the single checks below. That the command as a whole never refuses a run that it should plan is only tested.
+The compiler proves these things for every city, fleet and choice of options:
 
-**Reading** (src/sheet.stet, src/chances.stet, src/figures.stet and src/timetable.stet). These proofs start from a file's rows and cells. Finding those in its text, choosing the columns to read, turning a cell into a chance or a time, and deciding which names match are only tested.
+- **The curves are exact** for the chances that were read, and are only rounded as they're printed.
+- **The division is the best one.** No other disappoints fewer riders, so moving a bike between stations never helps. No station gets fewer than zero bikes or more than its working docks, and the stations and the depot add up to the fleet.
+- **The crew can do tonight's work.** It stays within `--moves` and each station's docks, accounts for every bike, and leaves every station with the bikes for `--at-least`, or full. It's refused for too few bikes or moves only if no work could do that.
+- **No other work on those terms does better,** counting `--worth` for each move. Unless a station starts short of `--at-least`, the crew is only sent out if that disappoints fewer riders.
+- **Once a file's rows and cells have been found, no row is lost or given to the wrong station.** Chances that don't add up, counts that don't fit, a station that's listed twice and a repeated row of chances are all refused. So is a station that lacks its count, or lacks a period that another has. Periods that really span less than twelve hours are never planned out of order.
+- **The tables hold the figures of that plan,** and the command exits with 0 only if it has printed them, or its help.
 
-- No row of figures that's accepted has a line break in any of its cells.
-- A header is refused if it lacks a column that's needed, or has one twice that's read.
-- Each value comes from the cell under its column's name. A blank cell is never taken for a value, and a filled one is never taken for a blank.
-- Any whole number of docks from 0 to 1000 is accepted, and nothing else is.
-- One step of reading a chance is proved: a number from 0 to 1 is kept exactly, if it has a decimal point rather than a comma, at most 18 places, and at most three digits in any exponent.
-- Each row of the stations file makes one station, in order, with its name and docks. No two stations have names that match.
-- Each row of chances goes to the station that it names. Whatever the order of the rows, a station gets one period for each time, from the earliest, with exactly its own row's chances.
-- A row's chances are refused if rental and return add up to more than 1, or if `nothing` is given and the three don't add up to between 0.999 and 1.001. No other sum is refused, and `nothing` never changes the plan.
-- Two rows for one station and time are refused.
-- A file of chances is refused if it has no rows, if a station has no row for a time that another has, or if two neighbouring periods start more than twelve hours apart. Otherwise it's accepted if its header and each of its rows are.
-- Periods that really span less than twelve hours are never planned in the wrong order, at whatever time they begin.
-- Any whole number of bikes from 0 to its station's docks is accepted as a count, and nothing else is.
-- If tonight's file is accepted, every station has a row, each row gives the count of the station that it names, and the counts add up to no more than the fleet.
-
-**Planning,** for any city and any fleet (see `Plan` in src/plan.stet):
-
-- No station is given fewer than zero bikes or more than its working docks, and no rider takes it outside them.
-- Bikes assigned plus bikes left in the depot equal the fleet.
-- Each curve is exactly the expected riders who find no bike and no free dock, as `turned_away` in src/curve.stet defines them.
-- Moving one bike between stations never improves the division.
-- No other division of the fleet disappoints fewer riders, and any that sends fewer bikes out disappoints more.
-
-**Tonight's work,** for any count, limit, worth and `--at-least` (see `Work` in src/work.stet):
-
-- It needs no more moves than allowed, and leaves each station between zero and its working docks.
-- The morning's stations and depot add up to the fleet, and the depot never ends below zero.
-- Every station is left with enough: at least N bikes, or full if it has fewer than N working docks. None is collected down to fewer than N.
-- A shortage of bikes or moves is reported only if no work could leave enough at every station.
-- No other work that leaves enough within the allowed moves does better, counting the worth of each move, and any with fewer moves does worse.
-- With no limit and a worth of 0, it disappoints exactly as few riders as the recommended division, unless the division leaves some station short of `--at-least`.
-- If the crew is told to move anything, fewer riders are disappointed than if it did nothing, unless some station starts the night short of `--at-least`.
-
-**Printing** (src/report.stet and src/main.stet). These proofs stop at the cells that are handed to the library's `unicode.format_table`. How it lines them up is only tested.
-
-- The division has a row for each station, in order, with its name, docks, planned bikes and the disappointments for that stock. "All stations" has their sums, taken before rounding.
-- Every number in the Bikes column fits its station, and the stations' bikes plus the depot's on the last line equal the fleet.
-- A curve has a row for each stock with that stock's disappointments, and just the planned one is marked.
-- The crew's list has a row for just the stations whose stock changes, in order, with the count, the bikes to collect or to drop, and the morning's stock. The lines below it have that work's moves, its depot, and all stations' disappointments without it and with it.
-- Each figure is the exact one rounded to four decimal places, with a half going up.
-- The tables are for the files and the options that were read. The crew's list is printed with `--tonight` and never without it, and `--brief` leaves out the curves.
-- Apart from `--help`, the command exits with 0 only if it wrote these tables to standard output, once, and nothing else. If the figures are refused, no plan is printed.
+The proofs are about runs that finish, and rely on the claims of Stet's libraries. A few things are checked as the program runs instead, such as that no number overflows and that no cell holds a line break. `stet prove --list-claims` lists exactly what's claimed.
 
 ## What's only tested
 
-- Finding a file's lines, separator, header, rows and cells, and ignoring blank rows and other columns. In generated files with mixed line ends, and with quotes and line breaks in their notes, every line is read, or the first that can't be is named. Line breaks in the header and in blank rows are tried too.
-- That line ends, and spaces around cells, never change the plan. Generated files give the same cells with any run of CRs and LFs between their rows, and with spaces, tabs and quotes around each cell.
-- Reading a cell as a chance or a time. Generated rows are written with each separator and read back. Long chances are compared with exact division, and every text of up to five characters from `019.+-eE` and a space with the library's reading of it.
-- Dropping the spaces around a cell, and which names match: case and outer spaces don't count, and accents do.
-- That a valid header or row is accepted, and that a chance outside 0 to 1 gets a message. Generated cities are read from shuffled rows, and again with a row lost or repeated.
-- That a valid count file is accepted, and that one with a repeated station is refused.
-- Reading the options and the files, refusing a second `--tonight`, the words and numbers of each refusal, the warnings about stations with too few docks, and which exit code each failure gets.
-- Lining up the tables, each curve's title, and who wins a tie, apart from the rules on the fewest bikes out in the division and the fewest moves in the work. The work is compared with trying every morning in generated cities of four stations, with all three rules for ties, and each `--at-least` from 0 to 5.
-- That `turned_away` means what the spec does. Curves are compared with playing out every possible morning at small stations. test/large_city.py, which needs Python 3, gives the built program 600 stations in shuffled rows, first with chances to four places, and then with unrounded ones and a station of 1000 docks. It checks every cell of the division, and up to two stocks on each curve, against a separate model. For the first city it also checks three nights' work: with no limit, with 1,000 moves, and with 1,000 moves and `--at-least 3`.
+- Finding the rows, columns and cells in a file is only tested, and so are reading a cell as a chance or a time, deciding which names match, and refusing a repeated count.
+- That the command never refuses a run that it should plan is only tested. So are reading the options, the words of each message and warning, and the exit code of each failure.
+- Which station wins a tie, the curves' titles and how the tables are lined up are only tested.
+- The proofs take the expected disappointments from a formula. Tests compare it with playing out every possible morning at small stations, and with a separate model for a city of 600.
 
-## What's checked at run time
-
-Indexes, overflow and the ranges of types, where the compiler hasn't proved them, and that all stations' chances are counted in the same units. The proofs are about runs that finish, and rely on the claims of Stet's libraries.
+`stet prove` checks the proofs, and `stet test --scripts` runs all the tests. One of them needs Python 3.
