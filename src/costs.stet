@@ -5,12 +5,14 @@ import ./curve { Curve }
 // A station's disappointments for each starting stock, from empty to full.
 pub data Costs { by_stock: List<Integer> } where by_stock.size > 0
 
-pub fn Costs.of(curve: Curve) -> Costs {
-  Costs { by_stock: curve.points.map(point => point.total()) }
-}
+// Each disappointed rider costs `per_rider`.
+pub fn Costs.of(curve: Curve, per_rider: Int = 1) -> Costs {
+  by_stock = curve.points.map(point => {
+    // Even multiplying by 1 would copy the number.
+    if per_rider == 1 { point.total() } else { point.total().mul_int(per_rider) }
+  })
 
-pub fn Costs.times(self, factor: Int) -> Costs {
-  Costs { by_stock: @by_stock.map(cost => cost.mul_int(factor)) }
+  Costs { by_stock }
 }
 
 pub spec fn Costs.at(self, stock: Int) -> Int {

@@ -71,7 +71,7 @@ pub fn Plan.new(take city: City, fleet: Size) -> Plan {
   claim result.city == old city and result.fleet == fleet
 
   curves = parallel.map(city.stations, station => Curve.of(station))
-  costs = curves.map(Costs.of)
+  costs = curves.map(each => Costs.of(each))
   proof stations_share_their_mornings(city)
   proof costs_stand_for_city(costs, city)
   Division { stocks, depot } = division.divide(costs, fleet)

@@ -101,7 +101,7 @@ pub fn Work.new(plan: Plan, take night: Night) -> Work {
   // Riders are counted in the units of a chance, to be compared exactly with a move's worth.
   places = [Place.depot] + List.filled_by(
     minimums.size,
-    at => Place.station(Costs.of(plan.curves[at]).times(certain), minimums[at]),
+    at => Place.station(Costs.of(plan.curves[at], per_rider: certain), minimums[at]),
   )
   now = [plan.fleet - night.counts.sum()] + night.counts
   worth = plan.curves[0].mornings.mul_int(night.worth.units)
